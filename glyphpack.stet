@@ -3,3 +3,9 @@
 pub module
 
 must be proved
+
+import ./src/field
+
+pub type Width = field.Width
+
+pub type Field = field.Field
