@@ -3,8 +3,13 @@
 
 must only panic explicitly
 
+part block_bytes
+
+import cursor { Cursor }
+import leb128
 import cursor/low_bits { Writer, number_at }
 import ./codes
+import ./damage { Damaged }
 import ./field { Field }
 
 pub type Block {

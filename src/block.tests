@@ -25,3 +25,30 @@ test "rows read back, in the tightest ranges that hold them" (triples: List<(Int
     for column, value in row { expect block.get(i, column) == value }
   }
 }
+
+fn read_block(bytes: [u8]) -> Block {
+  var input = cursor.new(bytes)
+  Block.read(edit input)
+}
+
+test "a block's bytes, worked by hand" {
+  block = Block.pack([Field { name: "x", low: -2, high: 200 }], [[-2], [200]])
+  var bytes = List<u8>()
+  block.write(edit bytes)
+  expect bytes == [1, 1, 'x', 0x7e, 0xc8, 0x01, 2, 0, 202]
+  expect read_block(bytes) == block
+}
+
+test "a damaged block is refused" {
+  expect read_block([1, 1, 'x', 0, 4, 1, 4]) succeeds
+  expect read_block([1, 1, 'x', 0, 4, 1, 5]) fails Damaged.out_of_range("x")
+  expect read_block([1, 1, 'x', 0, 4, 3, 0]) fails Damaged.truncated(6)
+  expect read_block([1, 1, 'x', 5, 4, 0]) fails Damaged.bad_header(1)
+  expect read_block([1, 1, 0xff, 0, 4, 0]) fails Damaged.bad_header(1)
+}
+
+test "a huge count of rows costs no time or memory" {
+  count: List<u8> = [0x80, 0x80, 0x80, 0x80, 0x80, 0x80, 0x80, 0x80, 1]
+  expect read_block(concat([[1, 0, 7, 7], count])).get((1 << 56) - 1, 0) == 7
+  expect read_block(concat([[1, 0, 7, 8], count])) fails Damaged.truncated(13)
+}
