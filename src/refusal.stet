@@ -1,0 +1,92 @@
+// Finds what's wrong with a font's glyphs and pairs, so that a designer sees it all at once.
+
+must only panic explicitly
+
+import ./block { fits }
+import ./field { Field }
+import ./kerning { Pair, are_consistent, are_known }
+
+// A glyph or a pair is given by its position in its list, from 0.
+pub type Refusal =
+  | out_of_range(glyph: Size, field: Field, value: Int)
+  | wrong_size(glyph: Size, values: Size, fields: Size)
+  | unknown_glyph(pair: Size, glyph: Int)
+  // The two pairs give the same glyphs different values.
+  | conflict(pair: Size, earlier: Size)
+
+Refusal is Shown {
+  fn text(self) -> Text {
+    match self {
+      :out_of_range(glyph, field, value) =>
+        "glyph {glyph}: {field.name} is {value}, outside {field.low} to {field.high}"
+      :wrong_size(glyph, values, fields) => "glyph {glyph}: has {values.with_noun("value", "values")} for {fields.with_noun("field", "fields")}"
+      :unknown_glyph(pair, glyph) => "pair {pair}: there's no glyph {glyph}"
+      :conflict(pair, earlier) => "pair {pair}: pair {earlier} gives the same glyphs another value"
+    }
+  }
+}
+
+pub fn of_row(glyph: Size, row: [Int], fields: [Field]) -> List<Refusal> {
+  claim result.is_empty() == fits(row, fields)
+  claim if row.size == fields.size {
+    every i, field in fields {
+      field.holds(row[i]) or result.has(:out_of_range(glyph, field, row[i]))
+    }
+  }
+
+  claim every refusal in result {
+    if refusal is :out_of_range(id, field, value) {
+      id == glyph
+        and not field.holds(value)
+        and any i in 0..row.size { fields[i] == field and row[i] == value }
+    }
+  }
+
+  if row.size != fields.size { return [:wrong_size(glyph, row.size, fields.size)] }
+  var refusals = List<Refusal>()
+  for i, field in fields {
+    if not field.holds(row[i]) { refusals.push(:out_of_range(glyph, field, row[i])) }
+  }
+
+  refusals
+}
+
+pub fn of_pairs(pairs: [Pair], glyph_count: Size) -> List<Refusal> {
+  claim result.is_empty() == (are_known(pairs, glyph_count) and are_consistent(pairs))
+
+  unknown_glyphs(pairs, glyph_count) + conflicts(pairs)
+}
+
+fn unknown_glyphs(pairs: [Pair], glyph_count: Size) -> List<Refusal> {
+  claim result.is_empty() == are_known(pairs, glyph_count)
+
+  var refusals = List<Refusal>()
+  for i, pair in pairs {
+    invariant refusals.is_empty() == are_known(pairs[..i], glyph_count)
+
+    if not (0 <= pair.left < glyph_count) { refusals.push(:unknown_glyph(i, pair.left)) }
+    if not (0 <= pair.right < glyph_count) and pair.right != pair.left {
+      refusals.push(:unknown_glyph(i, pair.right))
+    }
+  }
+
+  refusals
+}
+
+fn conflicts(pairs: [Pair]) -> List<Refusal> {
+  claim result.is_empty() == are_consistent(pairs)
+
+  var refusals = List<Refusal>(), first = Map<(Int, Int), Size>()
+  for i, pair in pairs {
+    invariant every key, at in first { at < i and key == (pairs[at].left, pairs[at].right) }
+    invariant refusals.is_empty() or not are_consistent(pairs)
+    invariant not refusals.is_empty() or every j in 0..i {
+      first.get((pairs[j].left, pairs[j].right)) is some(at) and pairs[at].value == pairs[j].value
+    }
+
+    earlier = first.get_or_insert((pair.left, pair.right), i)
+    if pairs[earlier].value != pair.value { refusals.push(:conflict(i, earlier)) }
+  }
+
+  refusals
+}
