@@ -2,7 +2,11 @@
 
 must only panic explicitly
 
+part table_bytes
+
+import cursor
 import ./block { Block, fits }
+import ./damage { Damaged }
 import ./field { Field }
 import ./kerning { Pair, are_consistent, are_known, kerning_in }
 

@@ -26,3 +26,58 @@ test "kerning may be any Int" {
   table = table_of([0, 0], [(0, 1, Int.min_value()), (1, 0, Int.max_value())])
   expect table.kerning(0, 1) == Int.min_value() and table.kerning(1, 0) == Int.max_value()
 }
+
+fn sample_bytes() -> List<u8> {
+  table_of([600, 1, 0], [(0, 2, -3), (1, 2, -3), (2, 0, 4)]).encode()
+}
+
+test "the format, worked by hand" {
+  metrics = concat([[1, 7], "advance", [0, 0xe8, 0x07], [3], [0x58, 0x06, 0, 0]])
+
+  // The left classes are 0, 0 and 1, and the right ones are 0, 1 and 2.
+  classes =
+    concat([[2, 10], "left_class", [0, 1, 11], "right_class", [0, 2], [3], [0b01_010_000, 0b1]])
+
+  // The class pairs are (0, 2, -3) and (1, 0, 4).
+  pairs = concat([
+    [3, 10],
+    "left_class",
+    [0, 1, 11],
+    "right_class",
+    [0, 2, 7],
+    "kerning",
+    [0x7d, 4],
+    [2],
+    [0b01_000_100, 0b1110],
+  ])
+
+  expect sample_bytes() == concat(["GMT1", metrics, classes, pairs])
+  expect Table.decode(sample_bytes()).kerning(1, 2) == -3
+}
+
+test "a table that's cut short or has more after it is refused" {
+  bytes = sample_bytes()
+  for size in 0..4 { expect Table.decode(bytes[..size]) fails :not_a_table }
+  for size in 4..bytes.size { expect Table.decode(bytes[..size]) fails :truncated(_) }
+  expect Table.decode(concat([bytes, [0]])) fails :trailing_bytes(bytes.size)
+  expect Table.decode(concat(["GMT1", [0xff; 11]])) fails :bad_header(4)
+}
+
+// Returns the bytes of three blocks, each with the given number of fields and the given rows.
+fn forged(blocks: [(Size, List<List<Int>>)]) -> List<u8> {
+  var bytes = copy mark.bytes
+  for (field_count, rows) in blocks {
+    Block.pack(List.filled(field_count, advance), rows).write(edit bytes)
+  }
+
+  bytes
+}
+
+test "blocks that don't make a table are refused" {
+  expect Table.decode(forged([(1, [[5]]), (2, [[0, 0]]), (3, [])])) succeeds
+  expect Table.decode(forged([(1, [[5]]), (2, []), (3, [])])) fails :wrong_shape
+  expect Table.decode(forged([(1, []), (1, []), (3, [])])) fails :wrong_shape
+  expect Table.decode(forged([(1, []), (2, []), (2, [])])) fails :wrong_shape
+  expect Table.decode(forged([(1, []), (2, []), (3, [[0, 1, 5], [0, 0, 5]])])) fails :unsorted_pairs
+  expect Table.decode(forged([(1, []), (2, []), (3, [[0, 1, 5], [0, 1, 6]])])) fails :unsorted_pairs
+}
