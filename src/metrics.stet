@@ -1,0 +1,201 @@
+// Turns a designer's record type into fields, and its values into rows of numbers and back.
+
+must only panic explicitly
+
+import type_parts { End, Refused, Rule, Unmet }
+import ./field { Field }
+
+// A record meets this without saying so, if all of its parts do.
+pub trait Metrics: Owned reads, builds {
+  // One for each number in the type, in order.
+  internal declared() -> List<Declared> uses nothing
+
+  internal put(self, edit row: List<Int>) uses nothing
+
+  // Builds a value from the numbers at `at`, which have to be in range, and moves past them.
+  internal build(row: [Int], edit at: Int) -> Self fails BrokenRule uses nothing
+
+  else "A glyph's metrics can be Int, i8 to i32, u8 to u32, Bool, and records of those."
+}
+
+// What's known of one number's range. Its name is its path from the type that was asked.
+pub data Declared { name: Text = "", low: Int?, high: Int?, is_unclear: Bool = false }
+
+// Numbers that are each in range can still break another condition, such as `x_min <= x_max`.
+// `field` is the path to the part that has the condition, which is empty for the whole record.
+pub data BrokenRule { field: Text, rule: Text }
+
+// This is worked out as the program is built, so a type that can't be packed stops the build.
+pub const fields<G: Metrics>: List<Field> = fields_from(G.declared())
+
+fn fields_from(numbers: [Declared]) -> List<Field> { numbers.map(number => field_from(number)) }
+
+fn field_from(number: Declared) -> Field {
+  name = number.name
+  advice = "Give its range as a condition by itself, as in `where -500 <= it <= 500`."
+  if number.is_unclear {
+    fail Refused { message: "The range of {name} isn't clear. {advice}" }
+  }
+
+  low = number.low else fail Refused { message: "{name} has no lowest value. {advice}" }
+  high = number.high else fail Refused { message: "{name} has no highest value. {advice}" }
+  if low > high { fail Refused { message: "The range of {name} is empty." } }
+  Field { name, low, high }
+}
+
+pub fn to_row<G: Metrics>(glyph: G) -> List<Int> {
+  var row = List<Int>()
+  glyph.put(edit row)
+  row
+}
+
+// The row has to fit the type's fields.
+pub fn from_row<G: Metrics>(row: [Int]) -> G fails BrokenRule {
+  var at = 0
+  G.build(row, edit at)
+}
+
+every record of Metrics is Metrics {
+  fn declared() -> List<Declared> {
+    var numbers = List<Declared>()
+    for part<F> in Self {
+      for number in F.declared() {
+        numbers.push(Declared { ..number, name: path(part.name, part.index, number.name) })
+      }
+    }
+
+    narrow(edit numbers, Self.facts.rules)
+    numbers
+  }
+
+  fn put(self, edit row: List<Int>) {
+    for part<F> in Self { self[part].put(edit row) }
+  }
+
+  fn build(row: [Int], edit at: Int) -> Self fails BrokenRule {
+    Self {
+      for part<F> => F.build(row, edit at) catch broken {
+        fail BrokenRule { ..broken, field: path(part.name, part.index, broken.field) }
+      }
+    } catch Unmet(unmet) {
+      fail broken_rule(Self.facts.rules, unmet)
+    }
+  }
+}
+
+// A refined or distinct type.
+every wrapper of Metrics is Metrics {
+  fn declared() -> List<Declared> {
+    var numbers = List<Declared>()
+    for part<F> in Self { numbers.append(F.declared()) }
+    narrow(edit numbers, Self.facts.rules)
+
+    // A condition such as `it.abs() <= 9` may be meant as the range, but can't be read as one. To
+    // carry on would quietly give the field more bits than it needs.
+    if not Self.facts.rules.is_empty() and Self.facts.rules.all(rule => rule.range is none) {
+      for edit number in numbers {
+        if number.name.is_empty() { number.is_unclear = true }
+      }
+    }
+
+    numbers
+  }
+
+  fn put(self, edit row: List<Int>) {
+    for part<F> in Self { self[part].put(edit row) }
+  }
+
+  fn build(row: [Int], edit at: Int) -> Self fails BrokenRule {
+    Self { for part<F> => F.build(row, edit at) } catch Unmet(unmet) {
+      fail broken_rule(Self.facts.rules, unmet)
+    }
+  }
+}
+
+// Applies each rule that's a range to the number that it's about.
+fn narrow(edit numbers: [Declared], rules: [Rule]) {
+  for rule in rules {
+    range = rule.range else continue
+    edit number = numbers.first_where(number => number.name == range.part) else continue
+    if last_inside(range.low, 1) is some(low) { number.low = max(low, number.low else low) }
+    if last_inside(range.high, -1) is some(high) { number.high = min(high, number.high else high) }
+  }
+}
+
+// Returns the last whole number that's inside an end of a range.
+fn last_inside(end: End?, inward: Int) -> Int? {
+  known = try end
+  whole = try known.whole
+  if known.is_open { whole.checked_add(inward) } else { whole }
+}
+
+// A tuple's parts have no names, so they go by their positions.
+fn path(name: Str, index: Int, inner: Str) -> Text {
+  outer: Text = if name.is_empty() { "{index}" } else { name }
+  if inner.is_empty() { outer } else { "{outer}.{inner}" }
+}
+
+fn broken_rule(rules: [Rule], unmet: Unmet) -> BrokenRule {
+  rule = rules.get(unmet.rule) else panic("a rule that's unmet is one of the type's")
+  BrokenRule { field: "", rule: rule.message else rule.source }
+}
+
+fn next(row: [Int], edit at: Int) -> Int {
+  value = row.get(at) else does_not_fit()
+  at += 1
+  value
+}
+
+fn does_not_fit() -> never {
+  panic("a row is checked against its fields before it's built")
+}
+
+Int is Metrics {
+  // Unlike the smaller types, a bare Int isn't taken as a range, since nobody means to spend 64
+  // bits on a metric.
+  fn declared() -> List<Declared> { [Declared { low: none, high: none }] }
+  fn put(self, edit row: List<Int>) { row.push(self) }
+  fn build(row: [Int], edit at: Int) -> Int { next(row, edit at) }
+}
+
+Bool is Metrics {
+  fn declared() -> List<Declared> { [Declared { low: 0, high: 1 }] }
+  fn put(self, edit row: List<Int>) { row.push(Int(self)) }
+  fn build(row: [Int], edit at: Int) -> Bool { next(row, edit at) == 1 }
+}
+
+u8 is Metrics {
+  fn declared() -> List<Declared> { [Declared { low: u8.min_value(), high: u8.max_value() }] }
+  fn put(self, edit row: List<Int>) { row.push(self) }
+  fn build(row: [Int], edit at: Int) -> u8 { u8.of(next(row, edit at)) else does_not_fit() }
+}
+
+u16 is Metrics {
+  fn declared() -> List<Declared> { [Declared { low: u16.min_value(), high: u16.max_value() }] }
+  fn put(self, edit row: List<Int>) { row.push(self) }
+  fn build(row: [Int], edit at: Int) -> u16 { u16.of(next(row, edit at)) else does_not_fit() }
+}
+
+u32 is Metrics {
+  fn declared() -> List<Declared> { [Declared { low: u32.min_value(), high: u32.max_value() }] }
+  fn put(self, edit row: List<Int>) { row.push(self) }
+  fn build(row: [Int], edit at: Int) -> u32 { u32.of(next(row, edit at)) else does_not_fit() }
+}
+
+i8 is Metrics {
+  fn declared() -> List<Declared> { [Declared { low: i8.min_value(), high: i8.max_value() }] }
+  fn put(self, edit row: List<Int>) { row.push(self) }
+  fn build(row: [Int], edit at: Int) -> i8 { i8.of(next(row, edit at)) else does_not_fit() }
+}
+
+i16 is Metrics {
+  fn declared() -> List<Declared> { [Declared { low: i16.min_value(), high: i16.max_value() }] }
+  fn put(self, edit row: List<Int>) { row.push(self) }
+  fn build(row: [Int], edit at: Int) -> i16 { i16.of(next(row, edit at)) else does_not_fit() }
+}
+
+i32 is Metrics {
+  fn declared() -> List<Declared> { [Declared { low: i32.min_value(), high: i32.max_value() }] }
+  fn put(self, edit row: List<Int>) { row.push(self) }
+  fn build(row: [Int], edit at: Int) -> i32 { i32.of(next(row, edit at)) else does_not_fit() }
+}
