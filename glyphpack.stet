@@ -1,11 +1,81 @@
-// Packs glyph metrics and kerning classes into a compact binary font table.
+// Packs glyph metrics and kerning classes into a compact binary font table, and reads it back.
+//
+// Describe a glyph's metrics as a record whose fields declare their ranges. Each field then takes
+// the fewest bits that hold its range. A glyph's id is its position in the list that's packed.
 
 pub module
 
 must be proved
+must only panic explicitly
 
+import ./src/damage
 import ./src/field
+import ./src/kerning
+import ./src/metrics
+import ./src/packing
+import ./src/refusal
+import ./src/table { Table }
 
-pub type Width = field.Width
+pub trait Metrics = metrics.Metrics
 
 pub type Field = field.Field
+pub type Width = field.Width
+pub type Pair = kerning.Pair
+pub type Refusal = refusal.Refusal
+pub type Refusals = refusal.Refusals
+pub type Damaged = damage.Damaged
+pub type Packed = packing.Packed
+
+// Returns the record's fields in the order that they're packed. One inside another record has a
+// name such as "bounds.x_min".
+pub fn fields<G: Metrics>() -> List<Field> { metrics.fields<G> }
+
+// Packs a font. Two glyphs that no pair names have a kerning of 0.
+pub fn pack<G: Metrics>(glyphs: [G], pairs: [Pair] = []) -> Packed fails Refusals {
+  packing.pack(metrics.fields<G>, glyphs.map(glyph => metrics.to_row(glyph)), pairs, [])
+}
+
+// Packs a font whose metrics haven't been checked yet, such as those read from a file. Each glyph
+// is a row, with a number for each of `fields<G>()`.
+pub fn pack_rows<G: Metrics>(rows: [List<Int>], pairs: [Pair] = []) -> Packed fails Refusals {
+  var broken_rules = List<Refusal>()
+  for glyph, row in rows {
+    // A row that doesn't fit can't be built, and packing refuses it.
+    if not refusal.of_row(glyph, row, metrics.fields<G>).is_empty() { continue }
+    _ = metrics.from_row<G>(row) catch broken {
+      broken_rules.push(:broken_rule(glyph, broken.field, broken.rule))
+    }
+  }
+
+  packing.pack(metrics.fields<G>, rows, pairs, broken_rules)
+}
+
+// A table that's open for a renderer to read. It stays packed.
+pub type Font<G: Metrics> { table: Table }
+
+// Checks the whole table, so that no lookup can fail later.
+pub fn Font.open(bytes: [u8]) -> Font<G> fails Damaged {
+  table = Table.decode(bytes)
+  if table.metrics.fields != metrics.fields<G> { fail :other_fields }
+
+  // If the rows take no bits, they're all the same, and a few bytes could ask for any number of
+  // them.
+  count = table.metrics.row_count
+  for glyph in 0..(if table.metrics.bits.is_empty() { min(count, 1) } else { count }) {
+    row = table.row(glyph) else never
+    _ = metrics.from_row<G>(row) catch _ { fail :broken_rule(glyph) }
+  }
+
+  Font { table }
+}
+
+pub fn Font.glyph_count(self) -> Size { @table.metrics.row_count }
+
+// Returns none if the font has no such glyph.
+pub fn Font.glyph(self, id: Int) -> G? {
+  row = try @table.row(id)
+  metrics.from_row<G>(row) catch _ { panic("each glyph was built once when the font was opened") }
+}
+
+// Returns what to add to the distance between two glyphs, or none if the font lacks either.
+pub fn Font.kerning(self, left: Int, right: Int) -> Int? { @table.kerning(left, right) }

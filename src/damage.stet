@@ -14,6 +14,10 @@ pub type Damaged =
   | unsorted_pairs
   // There's more after the table, from this offset.
   | trailing_bytes(Size)
+  // The table was packed from a record with other names or ranges.
+  | other_fields
+  // This glyph's values break a condition of the record that it's read as.
+  | broken_rule(Size)
 
 Damaged is Shown {
   fn text(self) -> Text {
@@ -25,6 +29,8 @@ Damaged is Shown {
       :wrong_shape => "the table's blocks don't fit together"
       :unsorted_pairs => "the table's kerning pairs are out of order"
       :trailing_bytes(offset) => "there's more data after the table, at byte {offset}"
+      :other_fields => "the table's fields aren't those of the type that it's read as"
+      :broken_rule(glyph) => "the table's glyph {glyph} breaks a rule of its type"
     }
   }
 }

@@ -10,6 +10,9 @@ import ./kerning { Pair, are_consistent, are_known }
 pub type Refusal =
   | out_of_range(glyph: Size, field: Field, value: Int)
   | wrong_size(glyph: Size, values: Size, fields: Size)
+  // Each value is in range, but together they break a condition of the glyph's type. `field` is the
+  // part that has the condition, and is empty if that's the whole record.
+  | broken_rule(glyph: Size, field: Text, rule: Text)
   | unknown_glyph(pair: Size, glyph: Int)
   // The two pairs give the same glyphs different values.
   | conflict(pair: Size, earlier: Size)
@@ -20,8 +23,41 @@ Refusal is Shown {
       :out_of_range(glyph, field, value) =>
         "glyph {glyph}: {field.name} is {value}, outside {field.low} to {field.high}"
       :wrong_size(glyph, values, fields) => "glyph {glyph}: has {values.with_noun("value", "values")} for {fields.with_noun("field", "fields")}"
+      :broken_rule(glyph, "", rule) => "glyph {glyph}: breaks the rule \"{rule}\""
+      :broken_rule(glyph, field, rule) => "glyph {glyph}: {field} breaks the rule \"{rule}\""
       :unknown_glyph(pair, glyph) => "pair {pair}: there's no glyph {glyph}"
       :conflict(pair, earlier) => "pair {pair}: pair {earlier} gives the same glyphs another value"
+    }
+  }
+}
+
+// Everything that's wrong with a font: its values, then its broken rules, and then its pairs.
+pub data Refusals { all: List<Refusal> }
+
+Refusals is Shown {
+  fn text(self) -> Text { @all.map(refusal => "{refusal}").join("\n") }
+}
+
+pub fn of_rows(rows: [List<Int>], fields: [Field]) -> List<Refusal> {
+  claim result.is_empty() == every row in rows { fits(row, fields) }
+  claim names_each_value(result, fields, rows)
+
+  var refusals = List<Refusal>()
+  for glyph, row in rows {
+    invariant refusals.is_empty() == every i in 0..glyph { fits(rows[i], fields) }
+    invariant names_each_value(refusals, fields, rows[..glyph])
+
+    refusals.append(of_row(glyph, row, fields))
+  }
+
+  refusals
+}
+
+// Whether each value that's outside its range is refused, with its glyph and its field.
+pub spec fn names_each_value(refusals: [Refusal], fields: [Field], rows: [List<Int>]) -> Bool {
+  every glyph, row in rows {
+    row.size != fields.size or every i, field in fields {
+      field.low <= row[i] <= field.high or refusals.has(:out_of_range(glyph, field, row[i]))
     }
   }
 }

@@ -1,0 +1,40 @@
+// Packs a font, or refuses it. Nothing here depends on the glyph's type, so what's proved holds for
+// any fields.
+
+must only panic explicitly
+
+import ./block { fits }
+import ./field { Field }
+import ./kerning { Pair, are_consistent, are_known }
+import ./refusal { Refusal, Refusals }
+import ./table { Table }
+
+pub data Packed { bytes: List<u8> }
+
+// `broken_rules` are the refusals that only the glyph's type could find.
+pub fn pack(fields: [Field], rows: [List<Int>], pairs: [Pair], broken_rules: [Refusal]) -> Packed
+    fails Refusals {
+  claim succeeds
+    == (broken_rules.is_empty()
+      and (every row in rows { fits(row, fields) })
+      and are_known(pairs, rows.size)
+      and are_consistent(pairs))
+
+  claim if fails Refusals { all } { refusal.names_each_value(all, fields, rows) }
+  claim if succeeds {
+    any table: Table {
+      result.bytes == table.encoding()
+        and table.has_rows(fields, rows)
+        and table.has_kerning(pairs)
+        and table.is_merged(pairs)
+    }
+  }
+
+  var refusals = refusal.of_rows(rows, fields)
+  refusals.extend(broken_rules)
+  refusals.append(refusal.of_pairs(pairs, rows.size))
+  if not refusals.is_empty() { fail Refusals { all: refusals } }
+
+  table = Table.pack(fields, rows, pairs)
+  Packed { bytes: table.encode() }
+}

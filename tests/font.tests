@@ -1,0 +1,111 @@
+// These use the package as another program does.
+
+import glyphpack { Font, Pair, Refusals, pack, pack_rows }
+
+type Coordinate = Int where -500 <= it <= 1500
+
+data Bounds { x_min: Coordinate, x_max: Coordinate } where x_min <= x_max
+data Glyph { advance: Int where 0 <= it <= 2000, bearing: i8, bounds: Bounds }
+
+// With so few glyphs and values, generated pairs often repeat, conflict or kern alike.
+type Id = Int where 0 <= it <= 4
+type Value = Int where -1 <= it <= 1
+
+data Small { advance: Id }
+
+const blank = Glyph { advance: 0, bearing: 0, bounds: Bounds { x_min: 0, x_max: 0 } }
+
+fn pair(left: Int, right: Int, value: Int) -> Pair { Pair { left, right, value } }
+
+fn messages(rows: [List<Int>], pairs: [Pair]) -> List<Text> {
+  _ = pack_rows<Glyph>(rows, pairs) catch refusals {
+    return "{refusals}".lines().map(line => copy line)
+  }
+
+  []
+}
+
+test "glyphs come back exactly" (glyphs: List<Glyph>) {
+  font = Font<Glyph>.open(pack(glyphs).bytes)
+  expect font.glyph_count() == glyphs.size
+  for id, glyph in glyphs { expect font.glyph(id) == glyph }
+  expect font.glyph(-1) is none and font.glyph(glyphs.size) is none
+}
+
+test "kerning agrees with a plain matrix" (given: List<(Id, Id, Value)>) {
+  var matrix = Map<(Int, Int), Int>(), pairs = List<Pair>()
+  glyphs = List.filled(5, blank)
+  for (left, right, value) in given {
+    if matrix.get_or_insert((left, right), value) == value {
+      pairs.push(pair(left, right, value))
+    } else {
+      expect pack(glyphs, pairs + [pair(left, right, value)]) fails Refusals {
+        all: [:conflict(_, _)],
+      }
+    }
+  }
+
+  font = Font<Glyph>.open(pack(glyphs, pairs).bytes)
+  for left in 0..5 {
+    for right in 0..5 {
+      expect font.kerning(left, right) == (matrix.get((left, right)) else 0)
+    }
+  }
+
+  // The same font gives the same bytes, however its pairs are listed.
+  expect pack(glyphs, pairs.reversed() + pairs).bytes == pack(glyphs, pairs).bytes
+}
+
+test "a row is packed as its record is" {
+  glyph = Glyph { advance: 2000, bearing: -128, bounds: Bounds { x_min: -500, x_max: 1500 } }
+  expect pack_rows<Glyph>([[2000, -128, -500, 1500]]) == pack([glyph])
+  expect glyphpack.fields<Glyph>().map(field => "{field.name} {field.width()}")
+    == ["advance 11", "bearing 8", "bounds.x_min 11", "bounds.x_max 11"]
+}
+
+test "everything that's wrong is refused at once, by name" {
+  rows: List<List<Int>> = [[2001, 0, 0, 1501], [0, 0, 0, 0], [0, -129, 0, 0], [0, 0, 5, 4], []]
+  expect messages(rows, [pair(0, 5, 1), pair(1, 1, 2), pair(1, 1, 3)]) == [
+    "glyph 0: advance is 2001, outside 0 to 2000",
+    "glyph 0: bounds.x_max is 1501, outside -500 to 1500",
+    "glyph 2: bearing is -129, outside -128 to 127",
+    "glyph 4: has 0 values for 4 fields",
+    `glyph 3: bounds breaks the rule "x_min <= x_max"`,
+    "pair 0: there's no glyph 5",
+    "pair 2: pair 1 gives the same glyphs another value",
+  ]
+}
+
+test "a table isn't read as a record with other fields" {
+  expect Font<Small>.open(pack([blank]).bytes) fails :other_fields
+}
+
+data Loose { a: Id, b: Id }
+data Strict { a: Id, b: Id } where a <= b
+
+test "a glyph that breaks its type's rule is found when the table is opened" {
+  bytes = pack([Loose { a: 1, b: 2 }, Loose { a: 2, b: 1 }]).bytes
+  expect Font<Strict>.open(bytes) fails :broken_rule(1)
+  expect pack_rows<Strict>([[2, 1]]) fails Refusals { all: [:broken_rule(0, "", "a <= b")] }
+}
+
+data Monospaced { advance: Int where it == 600 }
+
+test "a table that says it has 2^56 glyphs of no bits opens at once" {
+  count: List<u8> = [0x80, 0x80, 0x80, 0x80, 0x80, 0x80, 0x80, 0x80, 1]
+  metrics = concat([[1, 7], "advance", [0xd8, 4, 0xd8, 4], count])
+  font = Font<Monospaced>.open(concat(["GMT1", metrics, [2], [0; 6], count, [3], [0; 9], [0]]))
+  expect font.glyph((1 << 56) - 1)?.advance == 600 and font.kerning(0, 1 << 55) == 0
+}
+
+test "a table with any one bit flipped is refused, or can be read to its end" {
+  bytes = pack([blank, blank, blank], [pair(0, 1, -40), pair(2, 0, 7)]).bytes
+  for bit in 0..8 * bytes.size {
+    var damaged = copy bytes
+    damaged[bit / 8] ^= u8(1) << (bit % 8)
+    font = Font<Glyph>.open(damaged) catch _ { continue }
+    for id in 0..font.glyph_count() {
+      expect font.glyph(id) is not none and font.kerning(id, 0) is not none
+    }
+  }
+}
