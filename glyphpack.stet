@@ -11,6 +11,7 @@ must only panic explicitly
 import ./src/damage
 import ./src/field
 import ./src/kerning
+import ./src/layout
 import ./src/metrics
 import ./src/packing
 import ./src/refusal
@@ -25,6 +26,9 @@ pub type Refusal = refusal.Refusal
 pub type Refusals = refusal.Refusals
 pub type Damaged = damage.Damaged
 pub type Packed = packing.Packed
+pub type Layout = layout.Layout
+pub type BlockLayout = layout.BlockLayout
+pub type Column = layout.Column
 
 // Returns the record's fields in the order that they're packed. One inside another record has a
 // name such as "bounds.x_min".

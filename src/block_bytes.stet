@@ -17,6 +17,16 @@ pub fn Block.write(self, edit out: List<u8>) {
   out.extend(@bits)
 }
 
+// Returns how many bytes come before the rows.
+pub fn Block.header_size(self) -> Size {
+  claim result + @bits.size == @encoding().size and result <= 1 << 48
+
+  var header = List<u8>()
+  write_fields(edit header, @fields)
+  leb128.put(edit header, u64(@row_count))
+  header.size
+}
+
 pub fn Block.read(edit input: Cursor) -> Block {
   claim every block: Block {
     if (old input.rest).starts_with(block.encoding()) {

@@ -6,10 +6,11 @@ must only panic explicitly
 import ./block { fits }
 import ./field { Field }
 import ./kerning { Pair, are_consistent, are_known }
+import ./layout { Layout }
 import ./refusal { Refusal, Refusals }
 import ./table { Table }
 
-pub data Packed { bytes: List<u8> }
+pub data Packed { bytes: List<u8>, layout: Layout }
 
 // `broken_rules` are the refusals that only the glyph's type could find.
 pub fn pack(fields: [Field], rows: [List<Int>], pairs: [Pair], broken_rules: [Refusal]) -> Packed
@@ -36,5 +37,5 @@ pub fn pack(fields: [Field], rows: [List<Int>], pairs: [Pair], broken_rules: [Re
   if not refusals.is_empty() { fail Refusals { all: refusals } }
 
   table = Table.pack(fields, rows, pairs)
-  Packed { bytes: table.encode() }
+  Packed { bytes: table.encode(), layout: layout.of(table) }
 }

@@ -1,0 +1,65 @@
+// Says where everything is in a table's bytes. That's enough to write a renderer that skips the
+// headers, and it prints as a report for the designer.
+
+must only panic explicitly
+
+import ./block { Block }
+import ./field { Field }
+import ./table { Table, mark }
+
+pub data Layout { metrics: BlockLayout, classes: BlockLayout, pairs: BlockLayout }
+
+pub data BlockLayout {
+  // The rows are `bytes[start..end]`.
+  start: Size,
+  end: Size,
+  row_count: Size,
+  // In bits.
+  row_width: Int,
+  columns: List<Column>,
+}
+
+// A field takes `field.width()` bits, starting `offset` bits into each row.
+pub data Column { field: Field, offset: Int }
+
+pub fn of(table: Table) -> Layout {
+  metrics = of_block(table.metrics, mark.size)
+  classes = of_block(table.classes, metrics.end)
+  Layout { metrics, classes, pairs: of_block(table.pairs, classes.end) }
+}
+
+fn of_block(block: Block, header_start: Size) -> BlockLayout {
+  require header_start <= 1 << 52
+
+  // No list of bytes is longer than 2^48.
+  claim result.end <= header_start + (1 << 49)
+
+  start = header_start + block.header_size()
+  BlockLayout {
+    start,
+    end: start + block.bits.size,
+    row_count: block.row_count,
+    row_width: block.offsets[block.fields.size],
+    columns: List.filled_by(block.fields.size, i => Column {
+      field: block.fields[i],
+      offset: block.offsets[i],
+    }),
+  }
+}
+
+Layout is Shown {
+  fn text(self) -> Text { "metrics: {@metrics}\nclasses: {@classes}\npairs: {@pairs}" }
+}
+
+BlockLayout is Shown {
+  fn text(self) -> Text {
+    rows = @row_count.with_noun("row", "rows")
+    var text = "{rows} of {@row_width.with_noun("bit", "bits")}, in bytes {@start}..{@end}"
+    for Column { field, offset } in @columns {
+      width = field.width().with_noun("bit", "bits")
+      text.add("\n  {field.name}: {field.low} to {field.high}, {width} at bit {offset}")
+    }
+
+    text
+  }
+}
