@@ -61,3 +61,21 @@ test "a broken condition is named, with the part that has it" {
   expect varied_with(7, 0) fails BrokenRule { field: "span", rule: "low <= high" }
   expect varied_with(0, 1001) fails BrokenRule { field: "", rule: "advance != wide" }
 }
+
+// Returns the message that would stop the build.
+fn build_error<G: Metrics>() -> Text {
+  _ = fields_from(G.declared()) catch refused { return refused.message }
+  ""
+}
+
+data Unbounded { advance: Int }
+data HalfBounded { advance: Int where it >= 0 }
+data Unclear { bearing: i16 where it.abs() <= 100 }
+data Empty { advance: Advance } where advance > 2000
+
+test "a field whose width can't be worked out stops the build" {
+  expect build_error<Unbounded>().starts_with("advance has no lowest value. ")
+  expect build_error<HalfBounded>().starts_with("advance has no highest value. ")
+  expect build_error<Unclear>().starts_with("The range of bearing isn't clear. ")
+  expect build_error<Empty>() == "The range of advance is empty."
+}
