@@ -63,6 +63,7 @@ fn main() {
   set_word(Font<Glyph>.open(packed.bytes), "WÁVE")
 
   _ = glyphpack.pack_rows<Glyph>([[1200, 14, -130, 0, 718]]) catch refusals {
-    Console.print("\nAnother font is refused:\n{refusals}")
+    Console.print("\nAnother font is refused:")
+    for refusal in refusals.all { Console.print("{refusal}") }
   }
 }

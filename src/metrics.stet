@@ -5,7 +5,8 @@ must only panic explicitly
 import type_parts { End, Refused, Rule, Unmet }
 import ./field { Field }
 
-// A record meets this without saying so, if all of its parts do.
+// A `data` record meets this without saying so, if all of its parts do. One with private fields
+// needs a line such as `Glyph is glyphpack.Metrics { may read, build }`.
 pub trait Metrics: Owned reads, builds {
   // One for each number in the type, in order.
   internal declared() -> List<Declared> uses nothing
@@ -15,7 +16,7 @@ pub trait Metrics: Owned reads, builds {
   // Builds a value from the numbers at `at`, which have to be in range, and moves past them.
   internal build(row: [Int], edit at: Int) -> Self fails BrokenRule uses nothing
 
-  else "A glyph's metrics can be Int, i8 to i32, u8 to u32, Bool, and records of those."
+  else "A glyph's metrics can be Int, i8 to i32, u8 to u32, Bool, and `data` records of those."
 }
 
 // What's known of one number's range. Its name is its path from the type that was asked.

@@ -35,7 +35,7 @@ Refusal is Shown {
 pub data Refusals { all: List<Refusal> }
 
 Refusals is Shown {
-  fn text(self) -> Text { @all.map(refusal => "{refusal}").join("\n") }
+  fn text(self) -> Text { @all.map(refusal => "{refusal}").join("; ") }
 }
 
 pub fn of_rows(rows: [List<Int>], fields: [Field]) -> List<Refusal> {

@@ -19,7 +19,7 @@ fn pair(left: Int, right: Int, value: Int) -> Pair { Pair { left, right, value }
 
 fn messages(rows: [List<Int>], pairs: [Pair]) -> List<Text> {
   _ = pack_rows<Glyph>(rows, pairs) catch refusals {
-    return "{refusals}".lines().map(line => copy line)
+    return refusals.all.map(refusal => "{refusal}")
   }
 
   []
@@ -74,6 +74,11 @@ test "everything that's wrong is refused at once, by name" {
     "pair 0: there's no glyph 5",
     "pair 2: pair 1 gives the same glyphs another value",
   ]
+}
+
+test "refusals print on one line, as a log needs" {
+  text = ("{pack_rows<Small>([[5], [-1]]).layout}") catch refusals { "{refusals}" }
+  expect text == "glyph 0: advance is 5, outside 0 to 4; glyph 1: advance is -1, outside 0 to 4"
 }
 
 test "a table isn't read as a record with other fields" {
