@@ -53,7 +53,7 @@ pub proof fn a_record_comes_back(glyph: Sample) {
   claim metrics.from_row<Sample>(metrics.to_row(glyph)) == glyph
 }
 
-// These calls have the generic functions' guards proved.
+// A generic function's guards are only proved for the types that it's called with.
 pub fn read_sample(bytes: [u8], id: Int) -> Sample? { Font<Sample>.open(bytes).glyph(id) }
 
 pub fn pack_sample(glyphs: [Sample], pairs: [Pair]) -> glyphpack.Packed {

@@ -95,6 +95,7 @@ fn tightest(name: Str, rows: [List<Int>], column: Size) -> Field {
 }
 
 pub fn Table.row(self, glyph: Int) -> List<Int>? {
+  claim never panics
   claim (result is not none) == (0 <= glyph < @metrics.row_count)
   claim if result is some(row) {
     fits(row, @metrics.fields)
@@ -106,6 +107,8 @@ pub fn Table.row(self, glyph: Int) -> List<Int>? {
 }
 
 pub fn Table.kerning(self, left: Int, right: Int) -> Int? {
+  claim never panics
+  claim terminates
   claim (result is not none) == (0 <= left < @metrics.row_count and 0 <= right < @metrics.row_count)
   claim if result is some(value) { value == @stored_kerning(left, right) }
 
