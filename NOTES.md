@@ -11,3 +11,13 @@
 4. Merging glyphs into classes never changes the kerning of any pair, including the pairs that I didn't list.
 5. Glyphs that kern alike share a class, and merging never makes the pair table longer.
 6. No bytes, however damaged, crash the reader or give it a value outside its field's range.
+
+## Other rules
+- Kerning has no declared range. It may be any Int, and takes the fewest bits that hold the nonzero values in the font.
+- A pair may be listed again with the same value. Listing it with another value, even 0, is refused, as is a pair that names a glyph which the font doesn't have.
+- A pair whose value is 0 is the same as no pair. The bytes don't depend on the order of the pairs, or on repeats.
+- A glyph has one class for the left of a pair and another for the right. Classes are numbered from 0, in the order of their first glyphs.
+- Refusals come in this order: values and rows that don't fit, broken conditions, unknown glyphs, and conflicts. A glyph's other conditions are only tried once its values are in range, and only the first that it breaks is reported.
+- A field with just one possible value takes no bits, and a font may have no glyphs.
+- If a number's `where` has no range among its conditions, as in `i16 where it.abs() <= 100`, the build stops, since the field could get more bits than were meant.
+- A table only opens as a record with the same names and ranges, in the same order, as the one that it was packed from.
