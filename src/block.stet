@@ -35,6 +35,8 @@ pub fn Block.pack(take fields: List<Field>, rows: [List<Int>]) -> Block {
   var writer = Writer.new()
   for done, row in rows {
     invariant writer.position() == done * offsets[fields.size]
+
+    // Each row so far is in its place, and writing another leaves it alone.
     invariant every i in 0..done {
       has_row(writer, i * offsets[fields.size], fields, offsets, rows[i])
     }
@@ -76,6 +78,8 @@ fn put_row(edit writer: Writer, fields: [Field], offsets: ProofOnly<List<Int>>, 
 
   for column, field in fields {
     invariant writer.extends(old writer) and writer.position() == start + offsets[column]
+
+    // Each value so far is in its place.
     invariant every i in 0..column {
       writer.number_at(start + offsets[i], fields[i].width()) == row[i] - fields[i].low
     }

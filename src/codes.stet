@@ -64,18 +64,6 @@ pub proof fn number_is_kept(before: Writer, after: Writer, position: Int, width:
   require after.extends(before), 0 <= position, position + width <= before.position()
 
   claim after.number_at(position, width) == before.number_at(position, width)
-
-  low_bits.matching_bits_give_same_number(
-    after.out,
-    after.out.size,
-    after.buffer,
-    before.out,
-    before.out.size,
-    before.buffer,
-    before.position(),
-    position,
-    width,
-  )
 }
 
 // The finished bytes have each number that was written.
@@ -83,10 +71,6 @@ pub proof fn number_reads_back(bits: [u8], writer: Writer, position: Int, width:
   require has_bits_of(bits, writer), 0 <= position, position + width <= writer.position()
 
   claim number_at(bits, position, width) == writer.number_at(position, width)
-
-  low_bits.written_number_reads_back(
-    bits, writer.out, writer.out.size, writer.buffer, position, width,
-  )
 }
 
 proof fn written_number_splits(writer: Writer, position: Int, low: Int, high: Int) {

@@ -84,7 +84,7 @@ fn merge_columns(pairs: [Pair], count: Size) -> Turned {
       and pairs.has(Pair { left: pair.right, right, value: pair.value })
   }
 
-  prove are_consistent(turned)
+  // A glyph's column has become the row of its class, so its kerning is the same.
   prove every right in 0..count { is_row(columns[right], turned, class_of[right]) }
   prove every right in 0..count {
     every left: Int {

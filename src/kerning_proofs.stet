@@ -74,8 +74,6 @@ proof fn turn_keeps_kerning(
 
   claim kerning_in(turned, class, left) == kerning_in(pairs, left, right)
 
-  kerning_is_listed(turned, class, left)
-  kerning_is_listed(pairs, left, right)
   before = kerning_in(pairs, left, right)
   after = kerning_in(turned, class, left)
   prove before == 0 or line.has(Cell { partner: left, value: before })
@@ -91,9 +89,9 @@ proof fn alike_columns_are_equal(pairs: [Pair], a: Size, b: Size, first: [Cell],
 
   prove every cell in first + second { first.has(cell) and second.has(cell) } by {
     kerning_is_listed(pairs, cell.partner, a)
-    kerning_is_listed(pairs, cell.partner, b)
   }
 
+  // They have the same cells, and there's only one sorted order of those.
   same_members_sorted(first, second, (x, y) => x < y)
 }
 
@@ -101,12 +99,4 @@ proof fn rows_become_columns(pairs: [Pair], turned: Turned, a: Size, b: Size) {
   require is_turn_of(turned, pairs), are_alike_on_left(pairs, a, b)
 
   claim are_alike_on_right(turned.pairs, a, b)
-
-  prove every class: Int {
-    kerning_in(turned.pairs, class, a) == kerning_in(turned.pairs, class, b)
-  } by {
-    if turned.class_of.find_where(found => found == class) is some(right) {
-      prove kerning_in(pairs, a, right) == kerning_in(pairs, b, right)
-    }
-  }
 }

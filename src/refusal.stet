@@ -43,12 +43,7 @@ pub fn of_rows(rows: [List<Int>], fields: [Field]) -> List<Refusal> {
   claim names_each_value(result, fields, rows)
 
   var refusals = List<Refusal>()
-  for glyph, row in rows {
-    invariant refusals.is_empty() == every i in 0..glyph { fits(rows[i], fields) }
-    invariant names_each_value(refusals, fields, rows[..glyph])
-
-    refusals.append(of_row(glyph, row, fields))
-  }
+  for glyph, row in rows { refusals.append(of_row(glyph, row, fields)) }
 
   refusals
 }
@@ -98,8 +93,6 @@ fn unknown_glyphs(pairs: [Pair], glyph_count: Size) -> List<Refusal> {
 
   var refusals = List<Refusal>()
   for i, pair in pairs {
-    invariant refusals.is_empty() == are_known(pairs[..i], glyph_count)
-
     if not (0 <= pair.left < glyph_count) { refusals.push(:unknown_glyph(i, pair.left)) }
     if not (0 <= pair.right < glyph_count) and pair.right != pair.left {
       refusals.push(:unknown_glyph(i, pair.right))

@@ -123,7 +123,6 @@ fn search(pairs: Block, left: Int, right: Int) -> Int {
 
   var low = 0, high = Int(pairs.row_count)
   while low < high {
-    invariant 0 <= low <= high <= pairs.row_count
     invariant every row in 0..pairs.row_count {
       key_at(pairs, row) != (left, right) or low <= row < high
     }

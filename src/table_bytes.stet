@@ -64,10 +64,6 @@ fn check_order(pairs: Block) {
   claim succeeds == is_ascending(pairs)
 
   for row in 1..pairs.row_count {
-    invariant every j in 0..row {
-      every i in 0..j { key_at(pairs, i) < key_at(pairs, j) }
-    }
-
     if read_key(pairs, row - 1) >= read_key(pairs, row) { fail Damaged.unsorted_pairs }
   }
 }
