@@ -4,12 +4,22 @@
 import ./glyphpack { Font }
 import ./src/block { fits }
 import ./src/field { Field }
-import ./src/kerning { Pair, kerning_in }
+import ./src/kerning { Pair }
 import ./src/metrics
 import ./src/packing
 import ./src/table { Table }
 
-// Whatever its fields, a font that's packed can be opened, and each row comes back exactly.
+// Whatever its fields, a font that's packed can be decoded, to a table with all that it was given.
+pub proof fn decoding_undoes_packing(fields: [Field], rows: [List<Int>], pairs: [Pair]) {
+  claim if packing.pack(fields, rows, pairs, []) returns packed {
+    Table.decode(packed.bytes) returns table
+      and table.has_rows(fields, rows)
+      and table.has_kerning(pairs)
+      and table.is_merged(pairs)
+  }
+}
+
+// Each row comes back exactly.
 pub proof fn rows_come_back(fields: [Field], rows: [List<Int>], pairs: [Pair], glyph: Int) {
   claim if packing.pack(fields, rows, pairs, []) returns packed {
     Table.decode(packed.bytes).metrics.fields == fields
@@ -24,6 +34,9 @@ pub proof fn kerning_is_kept(fields: [Field], rows: [List<Int>], pairs: [Pair], 
   claim if packing.pack(fields, rows, pairs, []) returns packed {
     Table.decode(packed.bytes).kerning(pair.left, pair.right) == pair.value
   }
+
+  // With this, the proof is quick.
+  decoding_undoes_packing(fields, rows, pairs)
 }
 
 // Two glyphs that no pair names never pick up the kerning of others.
@@ -40,6 +53,9 @@ pub proof fn no_kerning_appears(
   claim if packing.pack(fields, rows, pairs, []) returns packed {
     Table.decode(packed.bytes).kerning(left, right) == 0
   }
+
+  // With this, the proof is quick.
+  decoding_undoes_packing(fields, rows, pairs)
 }
 
 // Code that goes through a type's parts can only be proved for a particular type.
