@@ -1,0 +1,78 @@
+// A range that's declared on the record, in the forms that designers write.
+
+import glyphpack { Metrics, pack_rows }
+
+fn widths<G: Metrics>() -> List<Int> { glyphpack.fields<G>().map(field => Int(field.width())) }
+
+fn refusal<G: Metrics>(row: List<Int>) -> Text {
+  _ = pack_rows<G>([row]) catch refusals { return "{refusals}" }
+  ""
+}
+
+fn metrics_size<G: Metrics>(row: List<Int>) -> Int {
+  metrics = pack_rows<G>(List.filled(5000, row)).layout.metrics
+  metrics.end - metrics.start
+}
+
+data Joined { advance: i16, bearing: i16 } where 0 <= advance <= 1000 and -128 <= bearing <= 127
+data Listed { advance: i16, bearing: i16 } where 0 <= advance <= 1000, -128 <= bearing <= 127
+
+test "ranges with commas between them" {
+  expect widths<Listed>() == [10, 8]
+  expect refusal<Listed>([1001, 0]) == "glyph 0: advance is 1001, outside 0 to 1000"
+  expect metrics_size<Listed>([600, -4]) == 11_250
+}
+
+test "ranges that are joined by `and`" {
+  expect widths<Joined>() == [10, 8]
+  expect refusal<Joined>([1001, 0]) == "glyph 0: advance is 1001, outside 0 to 1000"
+  expect pack_rows<Joined>([[600, -4]]) == pack_rows<Listed>([[600, -4]])
+}
+
+data Extent { low: i16, high: i16 }
+data Boxed { box: Extent } where 0 <= box.low <= 900, 0 <= box.high <= 900
+
+test "the range of a field inside another" {
+  expect widths<Boxed>() == [10, 10]
+  expect refusal<Boxed>([0, 901]) == "glyph 0: box.high is 901, outside 0 to 900"
+}
+
+data Chained { x_min: i16, x_max: i16 } where 0 <= x_min <= x_max <= 900
+data Unchained { x_min: i16, x_max: i16 } where 0 <= x_min <= 900, 0 <= x_max <= 900, x_min <= x_max
+
+test "a chain's ends limit each field in it" {
+  expect widths<Unchained>() == [10, 10]
+  expect widths<Chained>() == [10, 10]
+  expect refusal<Chained>([0, 901]) == "glyph 0: x_max is 901, outside 0 to 900"
+  expect refusal<Chained>([5, 4]) == `glyph 0: breaks the rule "0 <= x_min <= x_max <= 900"`
+}
+
+type Advance = Int where 0 <= it <= 4000
+
+data Narrowed { advance: Advance, bearing: i8 } where advance <= 1000 and bearing >= 0
+
+test "the record narrows a type's wider range" {
+  expect widths<Narrowed>() == [10, 7]
+  expect refusal<Narrowed>([0, -1]) == "glyph 0: bearing is -1, outside 0 to 127"
+}
+
+data Centered { bearing: i16 } where bearing.abs() <= 100
+
+test "a limit on the absolute value" {
+  expect widths<Centered>() == [8]
+  expect refusal<Centered>([-32768]) == "glyph 0: bearing is -32768, outside -100 to 100"
+}
+
+data Related { x_min: i16, x_max: i16 } where x_min <= x_max, x_max - x_min <= 1000
+
+test "conditions that relate fields are enforced, and save no bits" {
+  expect widths<Related>() == [16, 16]
+  expect refusal<Related>([5, 4]) == `glyph 0: breaks the rule "x_min <= x_max"`
+}
+
+data Even { advance: i16 } where 0 <= advance <= 1000, advance % 2 == 0
+
+test "another condition beside a range is enforced" {
+  expect widths<Even>() == [10]
+  expect refusal<Even>([5]) == `glyph 0: breaks the rule "advance % 2 == 0"`
+}
