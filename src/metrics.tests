@@ -79,3 +79,96 @@ test "a field whose width can't be worked out stops the build" {
   expect build_error<Unclear>().starts_with("The range of bearing isn't clear. ")
   expect build_error<Empty>() == "The range of advance is empty."
 }
+
+// The type itself says which rows are allowed, however its conditions are written. So this tries
+// every row of a type that has two i8s, and returns each field's lowest and highest value.
+fn allowed_ranges<G: Metrics>() -> List<Text> {
+  var seen = [Set<Int>(), Set<Int>()]
+  for a in -128..=127 {
+    for b in -128..=127 {
+      _ = from_row<G>([a, b]) catch _ { continue }
+      seen[0].add(a)
+      seen[1].add(b)
+    }
+  }
+
+  var found = List<Text>()
+  for i, number in G.declared() {
+    values = seen[i].keys()
+    found.push("{number.name} {values.min() else never} {values.max() else never}")
+  }
+
+  found
+}
+
+// The field `a` is limited in each of these types, so it's the one that a message has to name.
+fn expect_exact_or_stopped<G: Metrics>() {
+  found = fields_from(G.declared()) catch refused {
+    expect refused.message.starts_with("The range of a isn't clear. ")
+    return
+  }
+
+  expect found.map(field => "{field.name} {field.low} {field.high}") == allowed_ranges<G>()
+}
+
+const reach = 50
+
+fn furthest() -> i8 { 50 }
+fn is_near(value: i8) -> Bool { -50 <= value <= 50 }
+
+type Near = i8 where -100 <= it <= 100
+type Nearer = i8 where it >= -90, it.abs() <= 9
+
+data Two { a: i8, b: i8 }
+data Joined { a: i8, b: i8 } where 0 <= a <= 9 and b > -3
+data Mixed { a: Near, b: i8 } where a >= 0 and a % 2 == 0 and (b == 7 and a != b)
+data Rising { a: i8, b: i8 } where -9 < a < b <= 9
+data Falling { a: Near, b: Near } where 9 >= a > b
+data Absolute { a: Near, b: i8 } where a.abs() < 9, 20 >= Int(b).abs()
+data OnType { a: Nearer, b: i8 }
+data Nested { two: Two } where 0 <= two.a <= 9, @two.b <= 9
+data Tuple { two: (i8, i8) } where 0 <= two.0 <= two.1 <= 9
+type Refined = Two where 0 <= it.a <= 9 and it.b < 0
+data Named { a: Near, b: i8 } where a <= reach and b >= 0
+data NamedEnd { a: Near, b: Near } where 0 <= a <= b <= reach
+data Computed { a: Near, b: i8 } where a <= furthest()
+data Called { a: i8, b: i8 } where is_near(a)
+data Negated { a: i8, b: i8 } where not a > 9 and b >= 0
+data Either { a: i8, b: i8 } where a <= 9 and b <= 9 or a != b
+
+data Branching { a: i8, b: i8 }
+  where b >= 0 and if b > 5 and a <= 9 and b < 20 { a != b } else { true }
+
+test "no range is lost in `and`" {
+  expect_exact_or_stopped<Joined>()
+  expect_exact_or_stopped<Mixed>()
+}
+
+test "no range is lost in a chain" {
+  expect_exact_or_stopped<Rising>()
+  expect_exact_or_stopped<Falling>()
+}
+
+test "no range is lost in abs()" {
+  expect_exact_or_stopped<Absolute>()
+  expect_exact_or_stopped<OnType>()
+}
+
+test "no range is lost for being inside another part" {
+  expect_exact_or_stopped<Nested>()
+  expect_exact_or_stopped<Tuple>()
+  expect_exact_or_stopped<Refined>()
+}
+
+test "no range is lost for having a name" {
+  expect_exact_or_stopped<Named>()
+  expect_exact_or_stopped<NamedEnd>()
+  expect_exact_or_stopped<Computed>()
+  expect_exact_or_stopped<Called>()
+}
+
+test "a comparison that needn't hold isn't taken as a range" {
+  expect_exact_or_stopped<Negated>()
+  expect_exact_or_stopped<Either>()
+  expect_exact_or_stopped<Branching>()
+}
