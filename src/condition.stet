@@ -1,0 +1,172 @@
+// Reads what a condition says of each number's range, from its source. type_parts only gives a
+// range for a condition that does nothing but compare one of the type's own fields with constants.
+
+must only panic explicitly
+
+import ./tokens { Token }
+
+pub data Finding { name: Text, limit: Limit }
+
+pub type Limit =
+  | at_least(Int)
+  | at_most(Int)
+  // The number is limited by a constant whose value isn't in the source, such as `em`.
+  | unreadable
+  // A part of the condition is about this number alone, so it may be meant as its range.
+  | possible
+
+// The numbers in the type that has the condition, by their paths from it. A record's condition
+// names its fields, and any other type's says `it`.
+pub data Scope { names: List<Text>, is_record: Bool }
+
+pub fn read_limits(source: Str, scope: Scope) -> List<Finding> { scope.findings(tokens.of(source)) }
+
+// allow(may-not-terminate): each call has fewer tokens, and this only runs as a program is built
+fn Scope.findings(self, part: [Token]) -> List<Finding> {
+  if inside_parentheses(part) is some(inside) { return @findings(inside) }
+
+  // Under an `or` or a `not`, a comparison needn't hold.
+  var found = List<Finding>()
+  if outermost(part, ["or"]).is_empty() {
+    parts = split(part, ["and"])
+    if parts.size > 1 { return parts.flat_map(inner => @findings(inner)) }
+    if outermost(part, ["not"]).is_empty() { found = @chain_limits(part) }
+  }
+
+  if @named_in(part) is [name] and not part.any(token => token.text is "%" | "!=") {
+    found.push(Finding { name, limit: :possible })
+  }
+
+  found
+}
+
+const comparisons = ["<", "<=", "==", ">=", ">"]
+
+// What's on one side of a comparison. `:constant` has its value, if that's written in digits.
+type Term = constant(Int?) | number(Text) | magnitude(Text) | other
+
+// In a chain such as `0 <= x_min < x_max <= 900`, the nearest constant on each side limits a
+// number.
+fn Scope.chain_limits(self, part: [Token]) -> List<Finding> {
+  signs = outermost(part, comparisons)
+
+  // No chain goes both ways, so these are the brackets of a call such as `is_multiple<4>(advance)`.
+  if signs.has("<") and signs.has(">") { return [] }
+
+  terms = split(part, comparisons).map(term => @term(term))
+  limits_from_left(terms, signs)
+    + limits_from_left(terms.reversed(), signs.reversed().map(sign => mirrored(sign)))
+}
+
+table mirrored(sign: Str) -> Text {
+  "<"  => ">"
+  "<=" => ">="
+  ">=" => "<="
+  ">"  => "<"
+  else => "=="
+}
+
+fn limits_from_left(terms: [Term], signs: [Text]) -> List<Finding> {
+  var found = List<Finding>()
+  for i, term in terms {
+    start = terms[..i].find_last_where(earlier => earlier is :constant(_)) else continue
+    :constant(value) = terms[start] else panic("a constant was found there")
+    between = signs.slice(start, i) else panic("there's a sign between each two terms")
+
+    // The numbers are whole, so each `<` or `>` moves the limit by 1.
+    low = moved(value, between.count(sign => sign == "<"))
+    high = moved(value, -between.count(sign => sign == ">"))
+    has_low = not between.any(sign => sign is ">" | ">=")
+    has_high = not between.any(sign => sign is "<" | "<=")
+    match term {
+      :number(name) => {
+        if has_low { found.push(at_least(name, low)) }
+        if has_high { found.push(at_most(name, high)) }
+      }
+      :magnitude(name) if has_high => found += [at_least(name, negated(high)), at_most(name, high)]
+      else => {}
+    }
+  }
+
+  found
+}
+
+fn moved(value: Int?, step: Int) -> Int? { (try value).checked_add(step) }
+fn negated(value: Int?) -> Int? { (try value).checked_mul(-1) }
+
+fn at_least(name: Str, low: Int?) -> Finding {
+  Finding { name, limit: if low is some(value) { :at_least(value) } else { :unreadable } }
+}
+
+fn at_most(name: Str, high: Int?) -> Finding {
+  Finding { name, limit: if high is some(value) { :at_most(value) } else { :unreadable } }
+}
+
+fn Scope.term(self, part: [Token]) -> Term {
+  written = part.map(token => token.text).join("")
+  text = if written.ends_with(".abs()") { written[..] } else { unwrapped(written) }
+  if text is "true" | "false" { return :other }
+  if @named_in(part).is_empty() { return :constant(text.replace("_", "").to_int()) }
+  if @number_at(text) is some(name) { return :number(name) }
+  if text.strip_suffix(".abs()") is some(inner) and @number_at(unwrapped(inner)) is some(name) {
+    return :magnitude(name)
+  }
+
+  :other
+}
+
+// Neither `(a)` nor `Int(a)` changes a value.
+fn unwrapped(text: Str) -> Str {
+  opened = text.strip_prefix("(") else text.strip_prefix("Int(") else return text
+  opened.strip_suffix(")") else text
+}
+
+fn Scope.number_at(self, text: Str) -> Text? {
+  path = try @path_of(text)
+  if @names.has(path) { path } else { none }
+}
+
+// Returns each number that the part's value can depend on.
+fn Scope.named_in(self, part: [Token]) -> List<Text> {
+  named = part.flat_map(token => {
+    text = token.text.replace("@", "self.")
+    numbers = @numbers_under(text)
+
+    // A path may end in a method, which can read all of what it's called on.
+    if numbers.is_empty() { @numbers_under(text.cut_last('.').0) } else { numbers }
+  })
+
+  @names.filter(name => named.has(name))
+}
+
+fn Scope.numbers_under(self, text: Str) -> List<Text> {
+  path = @path_of(text) else return []
+  @names.filter(name => path.is_empty() or name == path or name.starts_with("{path}."))
+}
+
+// Returns the path that the text would be to a part of the type, which is empty for all of it.
+fn Scope.path_of(self, text: Str) -> Text? {
+  whole = if @is_record { "self" } else { "it" }
+  if text == whole { return "" }
+  if text.strip_prefix("{whole}.") is some(path) { return path }
+  if @is_record and not text.is_empty() { text.trim_prefix("@") } else { none }
+}
+
+fn inside_parentheses(part: [Token]) -> [Token]? {
+  [first, .., _] = part else return none
+  inside = part[1..part.size - 1]
+  if first.text == "(" and inside.all(token => token.depth > first.depth) { inside } else { none }
+}
+
+// Returns the part's tokens that are among the words, and aren't in any of its brackets.
+fn outermost(part: [Token], words: [Str]) -> List<Text> {
+  part.filter(token => is_outermost(token, part, words)).map(token => token.text)
+}
+
+fn split(part: [Token], words: [Str]) -> List<[Token]> {
+  part.split_where(token => is_outermost(token, part, words))
+}
+
+fn is_outermost(token: Token, part: [Token], words: [Str]) -> Bool {
+  token.depth == part.first()?.depth and words.has(token.text)
+}

@@ -1,0 +1,20 @@
+// Shows each token after a quote mark for each level of its depth.
+fn outline(source: Str) -> Text {
+  of(source).map(token => "{"'".repeat(token.depth)}{token.text}").join(" ")
+}
+
+test "tokens don't depend on spaces" {
+  expect outline("-1_000<=@box.low\n  and a<-1<<2") == "- 1_000 <= @box.low and a < - 1 << 2"
+  expect outline("b is 0..a") == "b is 0 .. a"
+}
+
+test "brackets and branches are deeper than what's around them" {
+  expect outline("f([a], b) and c") == "f ( '[ ''a '] ', 'b ) and c"
+  expect outline(`(if a and b { c }) and d`) == `( 'if ''a ''and ''b ''{ '''c ''} ) and d`
+}
+
+test "what's in quotes is one token" {
+  for quoted in ["'('", `'\''`, `"a and (b"`, `"\\"`, "`\\`"] {
+    expect of("{quoted} and a").map(token => token.text) == [quoted, "and", "a"]
+  }
+}
