@@ -1,11 +1,10 @@
 # Notes
 
 ## Open questions
-- **Should a font with refusals still get a table?** SPEC.md has the package return "the table bytes, a layout description and any refusals". Leaving a glyph out would renumber those after it, and leaving a pair out would change its kerning. So packing gives either the bytes and the layout, or else all of the refusals.
-- **How can a value be outside its range, when its type rules that out?** Only before it has become a record. So glyphs can also be given as rows of plain numbers, as a tool reads them from a font's source, and that's where such a value is refused.
+None.
 
 ## Rules that must always hold
-1. Each field takes the fewest bits that hold every value in its declared range.
+1. If my type builds, each field takes the fewest bits that hold every value in its declared range.
 2. A glyph that I packed comes back exactly as it was.
 3. A value outside its declared range is refused with its field named. It's never clipped, and a font with nothing wrong is never refused.
 4. Merging glyphs into classes never changes the kerning of any pair, including the pairs that I didn't list.
@@ -13,11 +12,14 @@
 6. No bytes, however damaged, crash the reader or give it a value outside its field's range.
 
 ## Other rules
+- A font with any refusal gets no table, since leaving out a glyph or a pair would change ids or kerning.
+- A record can't hold a value outside its range, so such values arise, and are refused, in rows of plain numbers.
 - Kerning has no declared range. It may be any Int, and takes the fewest bits that hold the nonzero values in the font.
 - A pair may be listed again with the same value. Listing it with another value, even 0, is refused, as is a pair that names a glyph which the font doesn't have.
 - A pair whose value is 0 is the same as no pair. The bytes don't depend on the order of the pairs, or on repeats.
 - A glyph has one class for the left of a pair and another for the right. Classes are numbered from 0, in the order of their first glyphs.
 - Refusals come in this order: values and rows that don't fit, broken conditions, unknown glyphs, and conflicts. A glyph's other conditions are only tried once its values are in range, and only the first that it breaks is reported.
 - A field with just one possible value takes no bits, and a font may have no glyphs.
-- If a number's `where` has no range among its conditions, as in `i16 where it.abs() <= 100`, the build stops, since the field could get more bits than were meant.
+- If a number's `where` has no range among its conditions, as in `i16 where it % 2 == 0`, the build stops, since the field could get more bits than were meant.
+- A Bool takes one bit, whatever the record says of it.
 - A table only opens as a record with the same names and ranges, in the same order, as the one that it was packed from.

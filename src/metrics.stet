@@ -3,6 +3,7 @@
 must only panic explicitly
 
 import type_parts { End, Refused, Rule, Unmet }
+import ./condition { Finding, Scope }
 import ./field { Field }
 
 // A `data` record meets this without saying so, if all of its parts do. One with private fields
@@ -20,7 +21,19 @@ pub trait Metrics: Owned reads, builds {
 }
 
 // What's known of one number's range. Its name is its path from the type that was asked.
-pub data Declared { name: Text = "", low: Int?, high: Int?, is_unclear: Bool = false }
+pub data Declared {
+  name: Text = "",
+  low: Int?,
+  high: Int?,
+  // Whether a condition gives it an end, as opposed to a type such as i16.
+  has_own_range: Bool = false,
+  // Whether its own `where` has no range among its conditions.
+  is_unclear: Bool = false,
+  // The source of a condition that limits it by a constant that can't be read.
+  unreadable_limit: Text? = none,
+  // The source of a condition that's about it alone, and so may be meant as its range.
+  possible_range: Text? = none,
+}
 
 // Numbers that are each in range can still break another condition, such as `x_min <= x_max`.
 // `field` is the path to the part that has the condition, which is empty for the whole record.
@@ -33,9 +46,18 @@ fn fields_from(numbers: [Declared]) -> List<Field> { numbers.map(number => field
 
 fn field_from(number: Declared) -> Field {
   name = number.name
-  advice = "Give its range as a condition by itself, as in `where -500 <= it <= 500`."
-  if number.is_unclear {
-    fail Refused { message: "The range of {name} isn't clear. {advice}" }
+  form = "as a condition by itself on the field, as in `where -500 <= it <= 500`"
+  advice = "Give its range {form}."
+  unclear = "The range of {name} isn't clear."
+  if number.unreadable_limit is some(source) {
+    fail Refused {
+      message: "{unclear} Its limit in `{source}` can't be read. Write that limit in digits, or take it out and give it {form}.",
+    }
+  }
+
+  if number.is_unclear { fail Refused { message: "{unclear} {advice}" } }
+  if not number.has_own_range and number.possible_range is some(source) {
+    fail Refused { message: "{unclear} `{source}` can't be read as one. {advice}" }
   }
 
   low = number.low else fail Refused { message: "{name} has no lowest value. {advice}" }
@@ -65,7 +87,7 @@ every record of Metrics is Metrics {
       }
     }
 
-    narrow(edit numbers, Self.facts.rules)
+    _ = narrow(edit numbers, Self.facts.rules, is_record: true)
     numbers
   }
 
@@ -89,11 +111,11 @@ every wrapper of Metrics is Metrics {
   fn declared() -> List<Declared> {
     var numbers = List<Declared>()
     for part<F> in Self { numbers.append(F.declared()) }
-    narrow(edit numbers, Self.facts.rules)
+    has_range = narrow(edit numbers, Self.facts.rules, is_record: false)
 
-    // A condition such as `it.abs() <= 9` may be meant as the range, but can't be read as one. To
+    // A condition such as `is_small(it)` may be meant as the range, but can't be read as one. To
     // carry on would quietly give the field more bits than it needs.
-    if not Self.facts.rules.is_empty() and Self.facts.rules.all(rule => rule.range is none) {
+    if not Self.facts.rules.is_empty() and not has_range {
       for edit number in numbers {
         if number.name.is_empty() { number.is_unclear = true }
       }
@@ -113,14 +135,43 @@ every wrapper of Metrics is Metrics {
   }
 }
 
-// Applies each rule that's a range to the number that it's about.
-fn narrow(edit numbers: [Declared], rules: [Rule]) {
+// Applies what the rules say to the numbers that they're about, and returns whether any has a
+// range.
+fn narrow(edit numbers: [Declared], rules: [Rule], is_record: Bool) -> Bool {
+  scope = Scope { names: numbers.map(number => number.name), is_record }
+  var has_range = rules.any(rule => rule.range is not none)
   for rule in rules {
-    range = rule.range else continue
-    edit number = numbers.first_where(number => number.name == range.part) else continue
-    if last_inside(range.low, 1) is some(low) { number.low = max(low, number.low else low) }
-    if last_inside(range.high, -1) is some(high) { number.high = min(high, number.high else high) }
+    for finding in findings(rule, scope) {
+      // A range may be about a field that the type's line skips.
+      edit number = numbers.first_where(number => number.name == finding.name) else continue
+      match finding.limit {
+        :at_least(low) => number.low = max(low, number.low else low)
+        :at_most(high) => number.high = min(high, number.high else high)
+        :unreadable => number.unreadable_limit = rule.source
+        :possible => number.possible_range = rule.source
+      }
+
+      if finding.limit is :at_least(_) | :at_most(_) {
+        number.has_own_range = true
+        has_range = true
+      }
+    }
   }
+
+  has_range
+}
+
+// The compiler's own range is best where there is one, since it knows the values of constants.
+fn findings(rule: Rule, scope: Scope) -> List<Finding> {
+  range = rule.range else return condition.read_limits(rule.source, scope)
+  name: Text = range.part
+  var found = List<Finding>()
+  if last_inside(range.low, 1) is some(low) { found.push(Finding { name, limit: :at_least(low) }) }
+  if last_inside(range.high, -1) is some(high) {
+    found.push(Finding { name, limit: :at_most(high) })
+  }
+
+  found
 }
 
 // Returns the last whole number that's inside an end of a range.
@@ -160,7 +211,8 @@ Int is Metrics {
 }
 
 Bool is Metrics {
-  fn declared() -> List<Declared> { [Declared { low: 0, high: 1 }] }
+  // No condition can give a Bool a range, so one such as `not is_mark` mustn't stop the build.
+  fn declared() -> List<Declared> { [Declared { low: 0, high: 1, has_own_range: true }] }
   fn put(self, edit row: List<Int>) { row.push(Int(self)) }
   fn build(row: [Int], edit at: Int) -> Bool { next(row, edit at) == 1 }
 }

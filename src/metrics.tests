@@ -70,7 +70,7 @@ fn build_error<G: Metrics>() -> Text {
 
 data Unbounded { advance: Int }
 data HalfBounded { advance: Int where it >= 0 }
-data Unclear { bearing: i16 where it.abs() <= 100 }
+data Unclear { bearing: i16 where it * it <= 10_000 }
 data Empty { advance: Advance } where advance > 2000
 
 test "a field whose width can't be worked out stops the build" {
@@ -78,6 +78,38 @@ test "a field whose width can't be worked out stops the build" {
   expect build_error<HalfBounded>().starts_with("advance has no highest value. ")
   expect build_error<Unclear>().starts_with("The range of bearing isn't clear. ")
   expect build_error<Empty>() == "The range of advance is empty."
+}
+
+data ByName { box: Span } where box.high <= em
+data ByCall { advance: i8 } where is_near(advance)
+
+test "a condition that can't be read as a range stops the build, with a form that works" {
+  form = "as a condition by itself on the field, as in `where -500 <= it <= 500`."
+  expect build_error<ByName>()
+    == "The range of box.high isn't clear. Its limit in "
+      + "`box.high <= em` can't be read. Write that limit in digits, or take it out and give it {form}"
+  expect build_error<ByCall>()
+    == "The range of advance isn't clear. "
+      + "`is_near(advance)` can't be read as one. Give its range {form}"
+}
+
+data Unchanged { span: Span, near: Near, step: u8, is_mark: Bool }
+  where -5 <= span.low <= span.high <= 99,
+    is_near(near) or near % 2 == 0,
+    near * near > 3,
+    step % 4 == 0,
+    step != 8,
+    not is_mark
+
+test "conditions that add nothing to the ranges don't change them" {
+  expect ranges<Unchanged>()
+    == ["span.low -5 5", "span.high -5 9", "near -100 100", "step 0 255", "is_mark 0 1"]
+}
+
+data Ints { low: Int, high: Int, bearing: Int where it.abs() <= 100 } where 0 <= low <= high <= 900
+
+test "an Int can get both of its ends from any form that's read" {
+  expect ranges<Ints>() == ["low 0 900", "high 0 900", "bearing -100 100"]
 }
 
 // The type itself says which rows are allowed, however its conditions are written. So this tries
@@ -123,7 +155,7 @@ data Two { a: i8, b: i8 }
 data Joined { a: i8, b: i8 } where 0 <= a <= 9 and b > -3
 data Mixed { a: Near, b: i8 } where a >= 0 and a % 2 == 0 and (b == 7 and a != b)
 data Rising { a: i8, b: i8 } where -9 < a < b <= 9
-data Falling { a: Near, b: Near } where 9 >= a > b
+data Falling { a: Near, b: Near } where 9 > a >= b
 data Absolute { a: Near, b: i8 } where a.abs() < 9, 20 >= Int(b).abs()
 data OnType { a: Nearer, b: i8 }
 data Nested { two: Two } where 0 <= two.a <= 9, @two.b <= 9
