@@ -1,7 +1,7 @@
 # Notes
 
 ## Open questions
-None.
+- **Should a limit that can't be read stop a type whose ranges happen to be right?** Such a type is meant to pack as it did, but rule 1 comes first. Say that two fields are 0 to `em` already, and the record repeats that in `0 <= a <= b <= em`. It builds, since its lowest and highest rows are both allowed. Add `a != b`, and nothing shows that `em` narrows neither, so it stops. Taking the repeated limit out gives the same bytes.
 
 ## Rules that must always hold
 1. If my type builds, each field takes the fewest bits that hold every value in its declared range.
@@ -20,6 +20,5 @@ None.
 - A glyph has one class for the left of a pair and another for the right. Classes are numbered from 0, in the order of their first glyphs.
 - Refusals come in this order: values and rows that don't fit, broken conditions, unknown glyphs, and conflicts. A glyph's other conditions are only tried once its values are in range, and only the first that it breaks is reported.
 - A field with just one possible value takes no bits, and a font may have no glyphs.
-- If a number's `where` has no range among its conditions, as in `i16 where it % 2 == 0`, the build stops, since the field could get more bits than were meant.
 - A Bool takes one bit, whatever the record says of it.
 - A table only opens as a record with the same names and ranges, in the same order, as the one that it was packed from.

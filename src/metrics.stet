@@ -40,24 +40,44 @@ pub data Declared {
 pub data BrokenRule { field: Text, rule: Text }
 
 // This is worked out as the program is built, so a type that can't be packed stops the build.
-pub const fields<G: Metrics>: List<Field> = fields_from(G.declared())
+pub const fields<G: Metrics>: List<Field> = checked_fields<G>()
 
-fn fields_from(numbers: [Declared]) -> List<Field> { numbers.map(number => field_from(number)) }
+fn checked_fields<G: Metrics>() -> List<Field> {
+  numbers = G.declared()
+  found = numbers.map(number => field_from(number))
+  if numbers.filter_map(number => doubt(number)) is [message, ..] and not allows_ends<G>(found) {
+    fail Refused { message }
+  }
+
+  found
+}
+
+const form = "as a condition by itself on the field, as in `where -500 <= it <= 500`"
+
+// Says why the number's range may be narrower than what was read.
+fn doubt(number: Declared) -> Text? {
+  unclear = "The range of {number.name} isn't clear."
+  if number.unreadable_limit is some(source) {
+    advice = "Write that limit in digits, or take it out and give it {form}."
+    return "{unclear} Its limit in `{source}` can't be read. {advice}"
+  }
+
+  if number.has_own_range { return none }
+  "{unclear} `{try number.possible_range}` can't be read as one. Give its range {form}."
+}
+
+// If every field can be at its lowest, and at its highest, no condition narrows any of them.
+fn allows_ends<G: Metrics>(found: [Field]) -> Bool {
+  _ = from_row<G>(found.map(field => field.low)) catch _ { return false }
+  _ = from_row<G>(found.map(field => field.high)) catch _ { return false }
+  true
+}
 
 fn field_from(number: Declared) -> Field {
   name = number.name
-  form = "as a condition by itself on the field, as in `where -500 <= it <= 500`"
   advice = "Give its range {form}."
-  unclear = "The range of {name} isn't clear."
-  if number.unreadable_limit is some(source) {
-    fail Refused {
-      message: "{unclear} Its limit in `{source}` can't be read. Write that limit in digits, or take it out and give it {form}.",
-    }
-  }
-
-  if number.is_unclear { fail Refused { message: "{unclear} {advice}" } }
-  if not number.has_own_range and number.possible_range is some(source) {
-    fail Refused { message: "{unclear} `{source}` can't be read as one. {advice}" }
+  if number.is_unclear {
+    fail Refused { message: "The range of {name} isn't clear. {advice}" }
   }
 
   low = number.low else fail Refused { message: "{name} has no lowest value. {advice}" }

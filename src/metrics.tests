@@ -64,7 +64,7 @@ test "a broken condition is named, with the part that has it" {
 
 // Returns the message that would stop the build.
 fn build_error<G: Metrics>() -> Text {
-  _ = fields_from(G.declared()) catch refused { return refused.message }
+  _ = checked_fields<G>() catch refused { return refused.message }
   ""
 }
 
@@ -80,14 +80,14 @@ test "a field whose width can't be worked out stops the build" {
   expect build_error<Empty>() == "The range of advance is empty."
 }
 
-data ByName { box: Span } where box.high <= em
+data ByName { box: Span } where box.high <= em / 200
 data ByCall { advance: i8 } where is_near(advance)
 
 test "a condition that can't be read as a range stops the build, with a form that works" {
   form = "as a condition by itself on the field, as in `where -500 <= it <= 500`."
   expect build_error<ByName>()
     == "The range of box.high isn't clear. Its limit in "
-      + "`box.high <= em` can't be read. Write that limit in digits, or take it out and give it {form}"
+      + "`box.high <= em / 200` can't be read. Write that limit in digits, or take it out and give it {form}"
   expect build_error<ByCall>()
     == "The range of advance isn't clear. "
       + "`is_near(advance)` can't be read as one. Give its range {form}"
@@ -104,6 +104,13 @@ data Unchanged { span: Span, near: Near, step: u8, is_mark: Bool }
 test "conditions that add nothing to the ranges don't change them" {
   expect ranges<Unchanged>()
     == ["span.low -5 5", "span.high -5 9", "near -100 100", "step 0 255", "is_mark 0 1"]
+}
+
+data Repeated { x_min: Advance, x_max: Advance, gap: i8 }
+  where 0 <= x_min <= x_max <= 2 * em, gap.abs() > 1
+
+test "conditions that can't be read don't stop a type that allows the ends of its ranges" {
+  expect ranges<Repeated>() == ["x_min 0 2000", "x_max 0 2000", "gap -128 127"]
 }
 
 data Ints { low: Int, high: Int, bearing: Int where it.abs() <= 100 } where 0 <= low <= high <= 900
@@ -135,7 +142,7 @@ fn allowed_ranges<G: Metrics>() -> List<Text> {
 
 // The field `a` is limited in each of these types, so it's the one that a message has to name.
 fn expect_exact_or_stopped<G: Metrics>() {
-  found = fields_from(G.declared()) catch refused {
+  found = checked_fields<G>() catch refused {
     expect refused.message.starts_with("The range of a isn't clear. ")
     return
   }
@@ -163,6 +170,7 @@ data Tuple { two: (i8, i8) } where 0 <= two.0 <= two.1 <= 9
 type Refined = Two where 0 <= it.a <= 9 and it.b < 0
 data Named { a: Near, b: i8 } where a <= reach and b >= 0
 data NamedEnd { a: Near, b: Near } where 0 <= a <= b <= reach
+data NamedLow { a: Near, b: i8 } where -reach <= a and b >= 0
 data Computed { a: Near, b: i8 } where a <= furthest()
 data Called { a: i8, b: i8 } where is_near(a)
 data Negated { a: i8, b: i8 } where not a > 9 and b >= 0
@@ -195,6 +203,7 @@ test "no range is lost for being inside another part" {
 test "no range is lost for having a name" {
   expect_exact_or_stopped<Named>()
   expect_exact_or_stopped<NamedEnd>()
+  expect_exact_or_stopped<NamedLow>()
   expect_exact_or_stopped<Computed>()
   expect_exact_or_stopped<Called>()
 }
