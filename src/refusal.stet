@@ -2,6 +2,8 @@
 
 must only panic explicitly
 
+part refusal_spec
+
 import ./block { fits }
 import ./field { Field }
 import ./kerning { Pair, are_consistent, are_known }
@@ -40,21 +42,22 @@ Refusals is Shown {
 
 pub fn of_rows(rows: [List<Int>], fields: [Field]) -> List<Refusal> {
   claim result.is_empty() == every row in rows { fits(row, fields) }
-  claim names_each_value(result, fields, rows)
+  claim names_each_value(result, fields, rows) and names_each_size(result, fields, rows)
+  claim every refusal in result { is_true_of_rows(refusal, fields, rows) }
+  claim are_in_order(result)
 
   var refusals = List<Refusal>()
-  for glyph, row in rows { refusals.append(of_row(glyph, row, fields)) }
+  for glyph, row in rows {
+    invariant every refusal in refusals {
+      is_true_of_rows(refusal, fields, rows) and place(refusal) < (0, glyph)
+    }
+
+    invariant are_in_order(refusals)
+
+    refusals.append(of_row(glyph, row, fields))
+  }
 
   refusals
-}
-
-// Whether each value that's outside its range is refused, with its glyph and its field.
-pub spec fn names_each_value(refusals: [Refusal], fields: [Field], rows: [List<Int>]) -> Bool {
-  every glyph, row in rows {
-    row.size != fields.size or every i, field in fields {
-      field.low <= row[i] <= field.high or refusals.has(:out_of_range(glyph, field, row[i]))
-    }
-  }
 }
 
 pub fn of_row(glyph: Size, row: [Int], fields: [Field]) -> List<Refusal> {
@@ -63,14 +66,12 @@ pub fn of_row(glyph: Size, row: [Int], fields: [Field]) -> List<Refusal> {
     every i, field in fields {
       field.holds(row[i]) or result.has(:out_of_range(glyph, field, row[i]))
     }
+  } else {
+    result == [:wrong_size(glyph, row.size, fields.size)]
   }
 
   claim every refusal in result {
-    if refusal is :out_of_range(id, field, value) {
-      id == glyph
-        and not field.holds(value)
-        and any i in 0..row.size { fields[i] == field and row[i] == value }
-    }
+    place(refusal) == (0, glyph) and is_true_of_row(refusal, fields, row)
   }
 
   if row.size != fields.size { return [:wrong_size(glyph, row.size, fields.size)] }
@@ -84,15 +85,23 @@ pub fn of_row(glyph: Size, row: [Int], fields: [Field]) -> List<Refusal> {
 
 pub fn of_pairs(pairs: [Pair], glyph_count: Size) -> List<Refusal> {
   claim result.is_empty() == (are_known(pairs, glyph_count) and are_consistent(pairs))
+  claim names_each_unknown(result, pairs, glyph_count) and names_each_conflict(result, pairs)
+  claim every refusal in result { is_true_of_pairs(refusal, pairs, glyph_count) }
+  claim are_in_order(result)
 
   unknown_glyphs(pairs, glyph_count) + conflicts(pairs)
 }
 
 fn unknown_glyphs(pairs: [Pair], glyph_count: Size) -> List<Refusal> {
   claim result.is_empty() == are_known(pairs, glyph_count)
+  claim names_each_unknown(result, pairs, glyph_count) and are_in_order(result)
+  claim every refusal in result { is_unknown_glyph(refusal, pairs, glyph_count) }
 
   var refusals = List<Refusal>()
   for i, pair in pairs {
+    invariant every refusal in refusals { is_unknown_glyph(refusal, pairs[..i], glyph_count) }
+    invariant are_in_order(refusals) and names_each_unknown(refusals, pairs[..i], glyph_count)
+
     if not (0 <= pair.left < glyph_count) { refusals.push(:unknown_glyph(i, pair.left)) }
     if not (0 <= pair.right < glyph_count) and pair.right != pair.left {
       refusals.push(:unknown_glyph(i, pair.right))
@@ -104,13 +113,32 @@ fn unknown_glyphs(pairs: [Pair], glyph_count: Size) -> List<Refusal> {
 
 fn conflicts(pairs: [Pair]) -> List<Refusal> {
   claim result.is_empty() == are_consistent(pairs)
+  claim names_each_conflict(result, pairs) and are_in_order(result)
+  claim every refusal in result {
+    refusal is :conflict(at, earlier) and conflict(pairs, at, earlier)
+  }
 
   var refusals = List<Refusal>(), first = Map<(Int, Int), Size>()
   for i, pair in pairs {
     invariant every key, at in first { at < i and key == (pairs[at].left, pairs[at].right) }
+    invariant every j in 0..i {
+      first.get((pairs[j].left, pairs[j].right)) is some(at) and at <= j
+    }
+
     invariant refusals.is_empty() or not are_consistent(pairs)
     invariant not refusals.is_empty() or every j in 0..i {
       first.get((pairs[j].left, pairs[j].right)) is some(at) and pairs[at].value == pairs[j].value
+    }
+
+    invariant are_in_order(refusals)
+    invariant every refusal in refusals {
+      refusal is :conflict(at, earlier) and at < i and conflict(pairs, at, earlier)
+    }
+
+    invariant every at in 0..i {
+      every earlier in 0..at {
+        if conflict(pairs, at, earlier) { refusals.has(:conflict(at, earlier)) }
+      }
     }
 
     earlier = first.get_or_insert((pair.left, pair.right), i)

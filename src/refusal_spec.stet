@@ -1,0 +1,100 @@
+// What a font's refusals have to be: true, complete and in order. Only claims use these.
+
+part of refusal
+
+// Whether the list is right in all but its broken rules, which only the glyph's type can judge.
+pub spec fn is_report(all: [Refusal], fields: [Field], rows: [List<Int>], pairs: [Pair]) -> Bool {
+  are_in_order(all)
+    and names_each_value(all, fields, rows)
+    and names_each_size(all, fields, rows)
+    and names_each_unknown(all, pairs, rows.size)
+    and names_each_conflict(all, pairs)
+    and every refusal in all {
+      refusal is :broken_rule(_, _, _)
+        or is_true_of_rows(refusal, fields, rows)
+        or is_true_of_pairs(refusal, pairs, rows.size)
+    }
+}
+
+pub spec fn are_in_order(refusals: [Refusal]) -> Bool {
+  every j in 0..refusals.size {
+    every i in 0..j { place(refusals[i]) <= place(refusals[j]) }
+  }
+}
+
+// Refusals go by their kind, and then by their glyph or pair.
+pub spec fn place(refusal: Refusal) -> (Int, Int) {
+  match refusal {
+    :out_of_range(glyph, _, _) | :wrong_size(glyph, _, _) => (0, glyph)
+    :broken_rule(glyph, _, _) => (1, glyph)
+    :unknown_glyph(pair, _) => (2, pair)
+    :conflict(pair, _) => (3, pair)
+  }
+}
+
+pub spec fn is_true_of_rows(refusal: Refusal, fields: [Field], rows: [List<Int>]) -> Bool {
+  (_, glyph) = place(refusal)
+  0 <= glyph < rows.size and is_true_of_row(refusal, fields, rows[glyph])
+}
+
+pub spec fn is_true_of_row(refusal: Refusal, fields: [Field], row: [Int]) -> Bool {
+  match refusal {
+    :out_of_range(_, field, value) => row.size == fields.size
+      and (value < field.low or value > field.high)
+      and any i in 0..row.size { fields[i] == field and row[i] == value }
+    :wrong_size(_, has, needs) => has == row.size and needs == fields.size and has != needs
+    else => false
+  }
+}
+
+pub spec fn is_true_of_pairs(refusal: Refusal, pairs: [Pair], glyph_count: Int) -> Bool {
+  is_unknown_glyph(refusal, pairs, glyph_count)
+    or (refusal is :conflict(at, earlier) and conflict(pairs, at, earlier))
+}
+
+spec fn is_unknown_glyph(refusal: Refusal, pairs: [Pair], glyph_count: Int) -> Bool {
+  refusal is :unknown_glyph(at, glyph)
+    and at < pairs.size
+    and (glyph == pairs[at].left or glyph == pairs[at].right)
+    and (glyph < 0 or glyph >= glyph_count)
+}
+
+// Whether `earlier` is the first pair that has the glyphs of `at`, and gives them another value.
+spec fn conflict(pairs: [Pair], at: Int, earlier: Int) -> Bool {
+  0 <= earlier < at < pairs.size
+    and have_same_glyphs(pairs[earlier], pairs[at])
+    and pairs[earlier].value != pairs[at].value
+    and every i in 0..earlier { not have_same_glyphs(pairs[i], pairs[at]) }
+}
+
+spec fn have_same_glyphs(a: Pair, b: Pair) -> Bool { a.left == b.left and a.right == b.right }
+
+// Whether each value that's outside its range is refused, with its glyph and its field.
+pub spec fn names_each_value(refusals: [Refusal], fields: [Field], rows: [List<Int>]) -> Bool {
+  every glyph, row in rows {
+    row.size != fields.size or every i, field in fields {
+      field.low <= row[i] <= field.high or refusals.has(:out_of_range(glyph, field, row[i]))
+    }
+  }
+}
+
+pub spec fn names_each_size(refusals: [Refusal], fields: [Field], rows: [List<Int>]) -> Bool {
+  every glyph, row in rows {
+    row.size == fields.size or refusals.has(:wrong_size(glyph, row.size, fields.size))
+  }
+}
+
+pub spec fn names_each_unknown(refusals: [Refusal], pairs: [Pair], glyph_count: Int) -> Bool {
+  every at, pair in pairs {
+    (0 <= pair.left < glyph_count or refusals.has(:unknown_glyph(at, pair.left)))
+      and (0 <= pair.right < glyph_count or refusals.has(:unknown_glyph(at, pair.right)))
+  }
+}
+
+pub spec fn names_each_conflict(refusals: [Refusal], pairs: [Pair]) -> Bool {
+  every at in 0..pairs.size {
+    every earlier in 0..at {
+      if conflict(pairs, at, earlier) { refusals.has(:conflict(at, earlier)) }
+    }
+  }
+}
