@@ -16,6 +16,7 @@ pub proof fn decoding_undoes_packing(fields: [Field], rows: [List<Int>], pairs: 
       and table.has_rows(fields, rows)
       and table.has_kerning(pairs)
       and table.is_merged(pairs)
+      and table.is_compact()
   }
 }
 

@@ -30,7 +30,12 @@ pub fn merge(glyph_count: Size, pairs: [Pair]) -> Classes {
   proved require are_known(pairs, glyph_count) and are_consistent(pairs)
 
   claim result.left.size == glyph_count and result.right.size == glyph_count
+  claim is_numbered(result.left) and is_numbered(result.right)
   claim is_ascending(result.pairs) and result.pairs.size <= pairs.size
+  claim every pair in result.pairs {
+    pair.value != 0 and result.left.has(pair.left) and result.right.has(pair.right)
+  }
+
   claim every left in 0..glyph_count {
     every right in 0..glyph_count {
       kerning_in(result.pairs, result.left[left], result.right[right])
@@ -63,10 +68,10 @@ pub fn merge(glyph_count: Size, pairs: [Pair]) -> Classes {
 fn merge_columns(pairs: [Pair], count: Size) -> Turned {
   proved require (every pair in pairs { 0 <= pair.right < count }) and are_consistent(pairs)
 
-  claim result.class_of.size == count and is_turn_of(result, pairs)
+  claim result.class_of.size == count and is_numbered(result.class_of) and is_turn_of(result, pairs)
   claim is_ascending(result.pairs) and result.pairs.size <= pairs.size
   claim every pair in result.pairs {
-    any given in pairs { given.left == pair.right }
+    pair.value != 0 and any given in pairs { given.left == pair.right }
   }
 
   claim every a in 0..count {
@@ -150,6 +155,7 @@ fn distinct(lines: [Line]) -> Distinct {
     class < result.lines.size and result.lines[class] == lines[i]
   }
 
+  claim is_numbered(result.class_of)
   claim every class in 0..result.lines.size { result.class_of.has(class) }
   claim every j in 0..result.lines.size {
     every i in 0..j { result.lines[i] != result.lines[j] }
@@ -160,6 +166,7 @@ fn distinct(lines: [Line]) -> Distinct {
     invariant class_of.size == done and cell_count(kept) <= cell_count(lines[..done])
     invariant every i, class in class_of { class < kept.size and kept[class] == lines[i] }
     invariant every class in 0..kept.size { class_of.has(class) and seen.get(kept[class]) == class }
+    invariant is_numbered(class_of)
     invariant every key, class in seen { class < kept.size and kept[class] == key }
 
     if seen.get(line) is some(class) {
@@ -231,6 +238,15 @@ pub spec fn is_ascending(pairs: [Pair]) -> Bool {
   every j in 0..pairs.size {
     every i in 0..j {
       (pairs[i].left, pairs[i].right) < (pairs[j].left, pairs[j].right)
+    }
+  }
+}
+
+// Whether classes are numbered from 0 with no gaps, in the order of their first glyphs.
+pub spec fn is_numbered(class_of: [Size]) -> Bool {
+  every glyph, class in class_of {
+    every lower in 0..class {
+      any earlier in 0..glyph { class_of[earlier] == lower }
     }
   }
 }

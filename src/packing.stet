@@ -38,6 +38,7 @@ pub fn pack(fields: [Field], rows: [List<Int>], pairs: [Pair], broken_rules: [Re
         and table.has_rows(fields, rows)
         and table.has_kerning(pairs)
         and table.is_merged(pairs)
+        and table.is_compact()
     }
   }
 

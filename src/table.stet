@@ -2,7 +2,7 @@
 
 must only panic explicitly
 
-part table_bytes
+part table_bytes, table_size
 
 import cursor
 import ./block { Block, fits }
@@ -28,6 +28,7 @@ pub fn Table.pack(fields: [Field], rows: [List<Int>], pairs: [Pair]) -> Table {
   proved require are_known(pairs, rows.size) and are_consistent(pairs)
 
   claim result.has_rows(fields, rows) and result.has_kerning(pairs) and result.is_merged(pairs)
+  claim result.is_compact()
 
   merged = kerning.merge(rows.size, pairs)
   Table {
@@ -39,8 +40,10 @@ pub fn Table.pack(fields: [Field], rows: [List<Int>], pairs: [Pair]) -> Table {
 
 fn pack_classes(left: [Size], right: [Size]) -> Block {
   require left.size == right.size
+  proved require kerning.is_numbered(left) and kerning.is_numbered(right)
 
   claim result.fields.size == 2 and result.row_count == left.size
+  claim is_tight(result) and is_numbered(result, left_column) and is_numbered(result, right_column)
   claim every glyph in 0..left.size {
     result.value(glyph, left_column) == left[glyph]
       and result.value(glyph, right_column) == right[glyph]
@@ -57,6 +60,11 @@ fn pack_pairs(pairs: [Pair]) -> Block {
   proved require kerning.is_ascending(pairs)
 
   claim result.fields.size == 3 and result.row_count == pairs.size and is_ascending(result)
+  claim is_tight(result)
+  claim every row, pair in pairs {
+    key_at(result, row) == (pair.left, pair.right) and result.value(row, value_column) == pair.value
+  }
+
   claim every left: Int {
     every right: Int {
       class_kerning(result, left, right) == kerning_in(pairs, left, right)
@@ -82,7 +90,14 @@ fn pack_pairs(pairs: [Pair]) -> Block {
 fn tightest(name: Str, rows: [List<Int>], column: Size) -> Field {
   proved require every row in rows { column < row.size }
 
+  claim result.name == name
   claim every row in rows { result.low <= row[column] <= result.high }
+  claim if rows.is_empty() {
+    result.low == 0 and result.high == 0
+  } else {
+    (any row in rows { row[column] == result.low })
+      and any row in rows { row[column] == result.high }
+  }
 
   first = rows.first() else return Field { name, low: 0, high: 0 }
   var low = first[column], high = low

@@ -81,3 +81,18 @@ test "blocks that don't make a table are refused" {
   expect Table.decode(forged([(1, []), (2, []), (3, [[0, 1, 5], [0, 0, 5]])])) fails :unsorted_pairs
   expect Table.decode(forged([(1, []), (2, []), (3, [[0, 1, 5], [0, 1, 6]])])) fails :unsorted_pairs
 }
+
+fn ranges_of(block: Block) -> List<(Int, Int)> {
+  block.fields.map(field => (field.low, field.high))
+}
+
+test "classes and kerning get the ranges of what's stored, and a 0 widens none" {
+  table = table_of([0, 0, 0, 0], [(1, 3, 40), (2, 3, 40), (3, 1, 43), (0, 0, 0)])
+  expect ranges_of(table.classes) == [(0, 2), (0, 2)]
+  expect ranges_of(table.pairs) == [(1, 2), (1, 2), (40, 43)]
+}
+
+test "a font with no kerning spends no bits on it" {
+  table = table_of(List.filled(each(0, 1, 9), 600), [])
+  expect table.classes.bits.is_empty() and table.pairs.row_count == 0
+}

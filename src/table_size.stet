@@ -1,0 +1,116 @@
+// What it means for classes and kerning to take the fewest bits. Only claims use these.
+
+part of table
+
+// Whether classes and kerning waste nothing. No class number is skipped, no pair is 0 or names a
+// class that has no glyphs, and no range is wider than its values need.
+pub spec fn Table.is_compact(self) -> Bool {
+  is_numbered(@classes, left_column)
+    and is_numbered(@classes, right_column)
+    and is_tight(@classes)
+    and is_tight(@pairs)
+    and every row in 0..@pairs.row_count {
+      @pairs.value(row, value_column) != 0
+        and has_value(@classes, left_column, @pairs.value(row, left_column))
+        and has_value(@classes, right_column, @pairs.value(row, right_column))
+    }
+}
+
+// Whether the column's numbers count up from 0, in the order of their first rows.
+spec fn is_numbered(block: Block, column: Int) -> Bool {
+  every row in 0..block.row_count {
+    block.value(row, column) >= 0 and every lower in 0..block.value(row, column) {
+      any earlier in 0..row { block.value(earlier, column) == lower }
+    }
+  }
+}
+
+// Whether each field's range ends at values that it really has, or is just 0 if there are no rows.
+spec fn is_tight(block: Block) -> Bool {
+  every column, field in block.fields {
+    if block.row_count == 0 {
+      field.low == 0 and field.high == 0
+    } else {
+      has_value(block, column, field.low) and has_value(block, column, field.high)
+    }
+  }
+}
+
+spec fn has_value(block: Block, column: Int, value: Int) -> Bool {
+  any row in 0..block.row_count { block.value(row, column) == value }
+}
+
+// Glyphs share a class exactly when they kern alike, so there can't be fewer classes.
+pub proof fn classes_are_fewest(table: Table, pairs: [Pair], a: Size, b: Size) {
+  require table.has_kerning(pairs), table.is_merged(pairs)
+  require are_known(pairs, table.metrics.row_count)
+  require a < table.metrics.row_count, b < table.metrics.row_count
+
+  claim kerning.are_alike_on_left(pairs, a, b)
+    == (table.classes.value(a, left_column) == table.classes.value(b, left_column))
+  claim kerning.are_alike_on_right(pairs, a, b)
+    == (table.classes.value(a, right_column) == table.classes.value(b, right_column))
+}
+
+// On either side, the range for a glyph's class has one number for each class, and no others.
+pub proof fn class_numbers_are_all_used(table: Table, column: Size) {
+  require table.is_compact(), table.metrics.row_count > 0, column < 2
+
+  spec field = table.classes.fields[column]
+
+  claim field.low == 0
+  claim every class in 0..=field.high { has_value(table.classes, column, class) }
+
+  highest = row_with(table.classes, column, field.high)
+  prove every class in 0..table.classes.value(highest, column) {
+    any earlier in 0..highest { table.classes.value(earlier, column) == class }
+  }
+}
+
+// Kerning's range goes from one value that was listed to another, and neither is 0. So no narrower
+// range holds the font's values.
+pub proof fn kerning_range_is_tightest(table: Table, pairs: [Pair]) {
+  require table.has_kerning(pairs), table.is_compact()
+
+  spec field = table.pairs.fields[value_column]
+
+  claim if table.pairs.row_count == 0 {
+    field.width() == 0
+  } else {
+    is_listed(field.low, pairs) and is_listed(field.high, pairs)
+  }
+
+  if table.pairs.row_count > 0 {
+    stored_value_is_listed(table, pairs, row_with(table.pairs, value_column, field.low))
+    stored_value_is_listed(table, pairs, row_with(table.pairs, value_column, field.high))
+  }
+}
+
+spec fn is_listed(value: Int, pairs: [Pair]) -> Bool {
+  value != 0 and any pair in pairs { pair.value == value }
+}
+
+proof fn stored_value_is_listed(table: Table, pairs: [Pair], row: Int) {
+  require table.has_kerning(pairs), table.is_compact(), 0 <= row < table.pairs.row_count
+
+  claim is_listed(table.pairs.value(row, value_column), pairs)
+
+  (left_class, right_class) = key_at(table.pairs, row)
+  left = row_with(table.classes, left_column, left_class)
+  right = row_with(table.classes, right_column, right_class)
+  row_gives_kerning(table.pairs, row, left_class, right_class)
+  prove table.stored_kerning(left, right) == table.pairs.value(row, value_column)
+  prove kerning_in(pairs, left, right) == table.pairs.value(row, value_column)
+}
+
+spec fn row_with(block: Block, column: Int, value: Int) -> Int {
+  opaque
+
+  claim if has_value(block, column, value) {
+    0 <= result < block.row_count and block.value(result, column) == value
+  }
+
+  prove every row in 0..block.row_count { range_list(0, block.row_count)[row] == row }
+
+  range_list(0, block.row_count).find_where(row => block.value(row, column) == value) else 0
+}
