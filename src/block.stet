@@ -26,7 +26,7 @@ pub type Block {
 pub fn Block.pack(take fields: List<Field>, rows: [List<Int>]) -> Block {
   proved require every row in rows { fits(row, fields) }
 
-  claim result.fields == old fields and result.row_count == rows.size
+  claim result.fields == old fields and result.row_count == rows.size and result.ends_in_zeros()
   claim every row in 0..rows.size {
     every column in 0..result.fields.size { result.value(row, column) == rows[row][column] }
   }
@@ -151,6 +151,11 @@ pub spec fn are_offsets(offsets: [Int], fields: [Field]) -> Bool {
 
 pub spec fn Block.value(self, row: Int, column: Int) -> Int {
   value_at(@fields, @offsets, @bits, row, column)
+}
+
+// Whether the bits that fill the last byte are 0. A reader doesn't look at them.
+pub spec fn Block.ends_in_zeros(self) -> Bool {
+  every i in @row_count * @offsets[@fields.size]..8 * @bits.size { low_bits.bit_at(@bits, i) == 0 }
 }
 
 // This is the format's definition of a value.

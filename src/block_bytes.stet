@@ -138,7 +138,7 @@ fn read_fields(edit input: Cursor) -> List<Field> {
   found
 }
 
-spec fn field_encoding(field: Field) -> List<u8> {
+pub spec fn field_encoding(field: Field) -> List<u8> {
   leb128.encoding(field.name.size)
     + field.name.bytes
     + leb128.signed_encoding(field.low)

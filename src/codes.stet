@@ -48,6 +48,7 @@ fn get_half(bits: [u8], position: Int, width: Int) -> u64 {
 pub fn finish(take writer: Writer) -> List<u8> {
   claim result.size == ((old writer).position() + 7) / 8
   claim has_bits_of(result, old writer)
+  claim every i in (old writer).position()..8 * result.size { low_bits.bit_at(result, i) == 0 }
 
   writer.align()
   writer.finish()

@@ -23,6 +23,8 @@ pub data BlockLayout {
 pub data Column { field: Field, offset: Int }
 
 pub fn of(table: Table) -> Layout {
+  claim result.describes(table)
+
   metrics = of_block(table.metrics, mark.size)
   classes = of_block(table.classes, metrics.end)
   Layout { metrics, classes, pairs: of_block(table.pairs, classes.end) }
@@ -30,6 +32,8 @@ pub fn of(table: Table) -> Layout {
 
 fn of_block(block: Block, header_start: Size) -> BlockLayout {
   require header_start <= 1 << 52
+
+  claim result.describes(block, header_start)
 
   // No list of bytes is longer than 2^48.
   claim result.end <= header_start + (1 << 49)
@@ -45,6 +49,24 @@ fn of_block(block: Block, header_start: Size) -> BlockLayout {
       offset: block.offsets[i],
     }),
   }
+}
+
+// Whether each position is that of the same thing in the table's encoding.
+internal spec fn Layout.describes(self, table: Table) -> Bool {
+  @metrics.describes(table.metrics, mark.size)
+    and @classes.describes(table.classes, @metrics.end)
+    and @pairs.describes(table.pairs, @classes.end)
+}
+
+internal spec fn BlockLayout.describes(self, block: Block, header_start: Int) -> Bool {
+  @end == header_start + block.encoding().size
+    and @start == @end - block.bits.size
+    and @row_count == block.row_count
+    and @row_width == block.offsets[block.fields.size]
+    and @columns.size == block.fields.size
+    and every i, column in @columns {
+      column.field == block.fields[i] and column.offset == block.offsets[i]
+    }
 }
 
 Layout is Shown {

@@ -5,6 +5,7 @@ must only panic explicitly
 
 import ./block { fits }
 import ./field { Field }
+import ./format
 import ./kerning { Pair, are_consistent, are_known }
 import ./layout { Layout }
 import ./refusal { Refusal, Refusals }
@@ -42,11 +43,20 @@ pub fn pack(fields: [Field], rows: [List<Int>], pairs: [Pair], broken_rules: [Re
     }
   }
 
+  // A renderer that goes by FORMAT.md and the layout finds all that was given.
+  claim if succeeds {
+    format.is_table(result.bytes, result.layout)
+      and format.has_rows(result.bytes, result.layout, fields, rows)
+      and format.has_kerning(result.bytes, result.layout, pairs)
+  }
+
   var refusals = refusal.of_rows(rows, fields)
   refusals.extend(broken_rules)
   refusals.append(refusal.of_pairs(pairs, rows.size))
   if not refusals.is_empty() { fail Refusals { all: refusals } }
 
   table = Table.pack(fields, rows, pairs)
-  Packed { bytes: table.encode(), layout: layout.of(table) }
+  packed = Packed { bytes: table.encode(), layout: layout.of(table) }
+  proof format.font_is_as_written(table, packed.layout, fields, rows, pairs)
+  packed
 }

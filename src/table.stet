@@ -28,7 +28,7 @@ pub fn Table.pack(fields: [Field], rows: [List<Int>], pairs: [Pair]) -> Table {
   proved require are_known(pairs, rows.size) and are_consistent(pairs)
 
   claim result.has_rows(fields, rows) and result.has_kerning(pairs) and result.is_merged(pairs)
-  claim result.is_compact()
+  claim result.is_compact() and result.is_standard()
 
   merged = kerning.merge(rows.size, pairs)
   Table {
@@ -43,6 +43,8 @@ fn pack_classes(left: [Size], right: [Size]) -> Block {
   proved require kerning.is_numbered(left) and kerning.is_numbered(right)
 
   claim result.fields.size == 2 and result.row_count == left.size
+  claim result.fields[0].name == "left_class" and result.fields[1].name == "right_class"
+  claim result.ends_in_zeros()
   claim is_tight(result) and is_numbered(result, left_column) and is_numbered(result, right_column)
   claim every glyph in 0..left.size {
     result.value(glyph, left_column) == left[glyph]
@@ -60,6 +62,8 @@ fn pack_pairs(pairs: [Pair]) -> Block {
   proved require kerning.is_ascending(pairs)
 
   claim result.fields.size == 3 and result.row_count == pairs.size and is_ascending(result)
+  claim result.fields[0].name == "left_class" and result.fields[1].name == "right_class"
+  claim result.fields[2].name == "kerning" and result.ends_in_zeros()
   claim is_tight(result)
   claim every row, pair in pairs {
     key_at(result, row) == (pair.left, pair.right) and result.value(row, value_column) == pair.value
@@ -194,6 +198,18 @@ pub spec fn Table.is_merged(self, pairs: [Pair]) -> Bool {
         })
     }
   }
+}
+
+// Whether the parts that the reader ignores are as the format says too.
+pub spec fn Table.is_standard(self) -> Bool {
+  @classes.fields[0].name == "left_class"
+    and @classes.fields[1].name == "right_class"
+    and @pairs.fields[0].name == "left_class"
+    and @pairs.fields[1].name == "right_class"
+    and @pairs.fields[2].name == "kerning"
+    and @metrics.ends_in_zeros()
+    and @classes.ends_in_zeros()
+    and @pairs.ends_in_zeros()
 }
 
 pub spec fn Table.stored_kerning(self, left: Int, right: Int) -> Int {
