@@ -8,13 +8,15 @@ pub module
 must be proved
 must only panic explicitly
 
+import ./src/block { fits }
 import ./src/damage
 import ./src/field
-import ./src/kerning
+import ./src/kerning { are_consistent, are_known }
 import ./src/layout
 import ./src/metrics
 import ./src/packing
 import ./src/refusal
+import ./src/rules
 import ./src/table { Table }
 
 pub trait Metrics = metrics.Metrics
@@ -36,22 +38,44 @@ pub fn fields<G: Metrics>() -> List<Field> { metrics.fields<G> }
 
 // Packs a font. Two glyphs that no pair names have a kerning of 0.
 pub fn pack<G: Metrics>(glyphs: [G], pairs: [Pair] = []) -> Packed fails Refusals {
-  packing.pack(metrics.fields<G>, glyphs.map(glyph => metrics.to_row(glyph)), pairs, [])
+  spec rows = metrics.to_rows(glyphs)
+
+  claim succeeds
+    == ((every row in rows { fits(row, metrics.fields<G>) })
+      and are_known(pairs, glyphs.size)
+      and are_consistent(pairs))
+
+  claim if succeeds {
+    packing.is_packing_of(result, metrics.fields<G>, rows, pairs)
+  }
+
+  claim if fails Refusals { all } {
+    refusal.is_report(all, metrics.fields<G>, rows, pairs)
+      and every found in all { found is not :broken_rule(_, _, _) }
+  }
+
+  packing.pack(metrics.fields<G>, metrics.to_rows(glyphs), pairs, [])
 }
 
 // Packs a font whose metrics haven't been checked yet, such as those read from a file. Each glyph
 // is a row, with a number for each of `fields<G>()`.
 pub fn pack_rows<G: Metrics>(rows: [List<Int>], pairs: [Pair] = []) -> Packed fails Refusals {
-  var broken_rules = List<Refusal>()
-  for glyph, row in rows {
-    // A row that doesn't fit can't be built, and packing refuses it.
-    if not refusal.of_row(glyph, row, metrics.fields<G>).is_empty() { continue }
-    _ = metrics.from_row<G>(row) catch broken {
-      broken_rules.push(:broken_rule(glyph, broken.field, broken.rule))
-    }
+  claim succeeds
+    == ((every row in rows {
+      fits(row, metrics.fields<G>) and rules.broken_by<G>(row) is none
+    })
+      and are_known(pairs, rows.size)
+      and are_consistent(pairs))
+
+  claim if succeeds {
+    packing.is_packing_of(result, metrics.fields<G>, rows, pairs)
   }
 
-  packing.pack(metrics.fields<G>, rows, pairs, broken_rules)
+  claim if fails Refusals { all } {
+    refusal.is_report(all, metrics.fields<G>, rows, pairs) and rules.are_reported<G>(all, rows)
+  }
+
+  packing.pack(metrics.fields<G>, rows, pairs, rules.refusals<G>(rows))
 }
 
 // A table that's open for a renderer to read. It stays packed.

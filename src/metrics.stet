@@ -92,6 +92,12 @@ pub fn to_row<G: Metrics>(glyph: G) -> List<Int> {
   row
 }
 
+pub fn to_rows<G: Metrics>(glyphs: [G]) -> List<List<Int>> {
+  claim result.size == glyphs.size and every id, glyph in glyphs { result[id] == to_row(glyph) }
+
+  glyphs.map(glyph => to_row(glyph))
+}
+
 // The row has to fit the type's fields.
 pub fn from_row<G: Metrics>(row: [Int]) -> G fails BrokenRule {
   var at = 0

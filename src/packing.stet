@@ -33,22 +33,7 @@ pub fn pack(fields: [Field], rows: [List<Int>], pairs: [Pair], broken_rules: [Re
       }
   }
 
-  claim if succeeds {
-    any table: Table {
-      result.bytes == table.encoding()
-        and table.has_rows(fields, rows)
-        and table.has_kerning(pairs)
-        and table.is_merged(pairs)
-        and table.is_compact()
-    }
-  }
-
-  // A renderer that goes by FORMAT.md and the layout finds all that was given.
-  claim if succeeds {
-    format.is_table(result.bytes, result.layout)
-      and format.has_rows(result.bytes, result.layout, fields, rows)
-      and format.has_kerning(result.bytes, result.layout, pairs)
-  }
+  claim if succeeds { is_packing_of(result, fields, rows, pairs) }
 
   var refusals = refusal.of_rows(rows, fields)
   refusals.extend(broken_rules)
@@ -59,4 +44,24 @@ pub fn pack(fields: [Field], rows: [List<Int>], pairs: [Pair], broken_rules: [Re
   packed = Packed { bytes: table.encode(), layout: layout.of(table) }
   proof format.font_is_as_written(table, packed.layout, fields, rows, pairs)
   packed
+}
+
+// Whether this is a table of just these glyphs and pairs, both to this package's reader and to a
+// renderer that goes by FORMAT.md and the layout.
+pub spec fn is_packing_of(
+  packed: Packed,
+  fields: [Field],
+  rows: [List<Int>],
+  pairs: [Pair],
+) -> Bool {
+  format.is_table(packed.bytes, packed.layout)
+    and format.has_rows(packed.bytes, packed.layout, fields, rows)
+    and format.has_kerning(packed.bytes, packed.layout, pairs)
+    and any table: Table {
+      packed.bytes == table.encoding()
+        and table.has_rows(fields, rows)
+        and table.has_kerning(pairs)
+        and table.is_merged(pairs)
+        and table.is_compact()
+    }
 }

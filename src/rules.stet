@@ -1,0 +1,61 @@
+// Finds the rows whose values are each in range, but together break a condition of the glyph's
+// type.
+
+must only panic explicitly
+
+import ./block { fits }
+import ./metrics { BrokenRule, Metrics, fields }
+import ./refusal { Refusal }
+
+// Returns the first condition that the row breaks, if any. It has to fit the type's fields.
+pub fn broken_by<G: Metrics>(row: [Int]) -> BrokenRule? {
+  _ = metrics.from_row<G>(row) catch broken { return broken }
+  none
+}
+
+pub fn refusals<G: Metrics>(rows: [List<Int>]) -> List<Refusal> {
+  claim are_reported<G>(result, rows) and refusal.are_in_order(result)
+  claim every found in result { found is :broken_rule(_, _, _) }
+
+  var all = List<Refusal>()
+  for glyph, row in rows {
+    invariant refusal.are_in_order(all)
+    invariant every found in all {
+      found is :broken_rule(id, field, rule) and id < glyph and breaks<G>(rows[id], field, rule)
+    }
+
+    invariant every id in 0..glyph { is_reported<G>(all, id, rows[id]) }
+
+    // A row that doesn't fit can't be built, and packing refuses it.
+    if not refusal.of_row(glyph, row, fields<G>).is_empty() { continue }
+    if broken_by<G>(row) is some(broken) {
+      all.push(:broken_rule(glyph, broken.field, broken.rule))
+    }
+  }
+
+  all
+}
+
+// Whether the broken rules in the list are just those that the rows have.
+pub spec fn are_reported<G: Metrics>(all: [Refusal], rows: [List<Int>]) -> Bool {
+  (every glyph, row in rows { is_reported<G>(all, glyph, row) }) and every found in all {
+    if found is :broken_rule(glyph, field, rule) {
+      glyph < rows.size and breaks<G>(rows[glyph], field, rule)
+    }
+  }
+}
+
+spec fn is_reported<G: Metrics>(all: [Refusal], glyph: Size, row: [Int]) -> Bool {
+  if fits(row, fields<G>) and broken_by<G>(row) is some(broken) {
+    all.has(:broken_rule(glyph, broken.field, broken.rule))
+  } else {
+    true
+  }
+}
+
+spec fn breaks<G: Metrics>(row: [Int], field: Str, rule: Str) -> Bool {
+  fits(row, fields<G>)
+    and broken_by<G>(row) is some(broken)
+    and broken.field == field
+    and broken.rule == rule
+}
