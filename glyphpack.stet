@@ -83,17 +83,14 @@ pub type Font<G: Metrics> { table: Table }
 
 // Checks the whole table, so that no lookup can fail later.
 pub fn Font.open(bytes: [u8]) -> Font<G> fails Damaged {
-  table = Table.decode(bytes)
-  if table.metrics.fields != metrics.fields<G> { fail :other_fields }
-
-  // If the rows take no bits, they're all the same, and a few bytes could ask for any number of
-  // them.
-  count = table.metrics.row_count
-  for glyph in 0..(if table.metrics.bits.is_empty() { min(count, 1) } else { count }) {
-    row = table.row(glyph) else never
-    _ = metrics.from_row<G>(row) catch _ { fail :broken_rule(glyph) }
+  claim succeeds == (Table.decode(bytes) returns table and rules.is_table_of<G>(table))
+  claim if succeeds {
+    result.table == Table.decode(bytes) and rules.is_table_of<G>(result.table)
   }
 
+  table = Table.decode(bytes)
+  if table.metrics.fields != metrics.fields<G> { fail :other_fields }
+  if rules.first_broken_glyph<G>(table) is some(glyph) { fail :broken_rule(glyph) }
   Font { table }
 }
 
@@ -101,9 +98,28 @@ pub fn Font.glyph_count(self) -> Size { @table.metrics.row_count }
 
 // Returns none if the font has no such glyph.
 pub fn Font.glyph(self, id: Int) -> G? {
+  claim (result is not none) == (0 <= id < @glyph_count())
+  claim if result is some(glyph) {
+    @table.row(id) is some(row)
+      and metrics.from_row<G>(row) returns built
+      and identical(glyph, built)
+  }
+
   row = try @table.row(id)
-  metrics.from_row<G>(row) catch _ { panic("each glyph was built once when the font was opened") }
+  metrics.from_row<G>(row) catch _ {
+    // So no font that was opened gets here. That isn't a claim on Font, since each importer would
+    // have to prove it for its own type.
+    prove not rules.is_table_of<G>(@table)
+    panic("each glyph was built once when the font was opened")
+  }
 }
 
 // Returns what to add to the distance between two glyphs, or none if the font lacks either.
-pub fn Font.kerning(self, left: Int, right: Int) -> Int? { @table.kerning(left, right) }
+pub fn Font.kerning(self, left: Int, right: Int) -> Int? {
+  claim never panics
+  claim terminates
+  claim (result is not none) == (0 <= left < @glyph_count() and 0 <= right < @glyph_count())
+  claim if result is some(value) { value == @table.stored_kerning(left, right) }
+
+  @table.kerning(left, right)
+}

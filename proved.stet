@@ -1,12 +1,13 @@
 // The laws that span packing and reading. This file has no "pub module" line, so the package's
 // users can't import it.
 
-import ./glyphpack { Font }
+import ./glyphpack { Font, Metrics }
 import ./src/block { fits }
 import ./src/field { Field }
 import ./src/kerning { Pair }
 import ./src/metrics
 import ./src/packing
+import ./src/rules
 import ./src/table { Table }
 
 // Whatever its fields, a font that's packed can be decoded, to a table with all that it was given.
@@ -59,22 +60,132 @@ pub proof fn no_kerning_appears(
   decoding_undoes_packing(fields, rows, pairs)
 }
 
-// Code that goes through a type's parts can only be proved for a particular type.
+// The laws below are about what users call, for any glyph type.
+
+// Rows that were packed can be opened, and each gives the record that's built from its numbers.
+pub proof fn packed_rows_open<G: Metrics>(rows: [List<Int>], pairs: [Pair], id: Size) {
+  claim if glyphpack.pack_rows<G>(rows, pairs) returns packed {
+    Font<G>.open(packed.bytes) returns font
+      and font.glyph_count() == rows.size
+      and if id < rows.size and font.glyph(id) returns found {
+        found is some(glyph)
+          and metrics.from_row<G>(rows[id]) returns built
+          and identical(glyph, built)
+      }
+  }
+
+  if glyphpack.pack_rows<G>(rows, pairs) returns packed
+      and Table.decode(packed.bytes) returns table {
+    prove table.has_rows(metrics.fields<G>, rows)
+    table_has_glyphs<G>(table, rows)
+  }
+}
+
+proof fn table_has_glyphs<G: Metrics>(table: Table, rows: [List<Int>]) {
+  require table.has_rows(metrics.fields<G>, rows)
+  require every row in rows { rules.broken_by<G>(row) is none }
+
+  claim rules.is_table_of<G>(table)
+  claim every id, row in rows { table.row(id) == row }
+
+  prove every id, row in rows { table.row(id) == row }
+}
+
+pub proof fn packed_rows_kern<G: Metrics>(
+  rows: [List<Int>],
+  pairs: [Pair],
+  left: Size,
+  right: Size,
+) {
+  require left < rows.size, right < rows.size
+
+  claim if glyphpack.pack_rows<G>(rows, pairs) returns packed
+      and Font<G>.open(packed.bytes) returns font {
+    font.kerning(left, right) == kerning.kerning_in(pairs, left, right)
+  }
+}
+
+pub proof fn packed_glyphs_kern<G: Metrics>(glyphs: [G], pairs: [Pair], left: Size, right: Size) {
+  require left < glyphs.size, right < glyphs.size
+
+  claim if glyphpack.pack(glyphs, pairs) returns packed
+      and Font<G>.open(packed.bytes) returns font {
+    font.kerning(left, right) == kerning.kerning_in(pairs, left, right)
+  }
+}
+
+// Code that goes through a type's parts can only be proved for a particular type. So this one has a
+// part of each kind, and a range in each form that README.md lists.
+const em = 1000
+
 pub type Coordinate = Int where -500 <= it <= 1500
+pub type Units = distinct Int where -em < it < em
 
 pub data Bounds { x_min: Coordinate, x_max: Coordinate } where x_min <= x_max
-pub data Sample { advance: u16, bearing: i8, is_mark: Bool, bounds: Bounds } where advance <= 2000
 
+pub data Sample {
+  advance: u16,
+  bearing: i8,
+  is_mark: Bool,
+  bounds: Bounds,
+  y_min: i16,
+  y_max: i16,
+  slant: i32,
+  anchor: (u8, Units),
+  code: u32,
+} where advance <= 2000, -250 <= y_min < y_max <= 900, slant.abs() <= 45 and bounds.x_max <= 1400
+
+// No range is cut short, and no value is lost on its way to a row and back.
 pub proof fn a_record_comes_back(glyph: Sample) {
   claim fits(metrics.to_row(glyph), metrics.fields<Sample>)
   claim metrics.from_row<Sample>(metrics.to_row(glyph)) == glyph
+  claim rules.broken_by<Sample>(metrics.to_row(glyph)) is none
+}
+
+// Nothing is clipped or changed as a row becomes a record.
+pub proof fn a_row_comes_back(row: [Int]) {
+  require fits(row, metrics.fields<Sample>)
+
+  claim if metrics.from_row<Sample>(row) returns glyph { metrics.to_row(glyph) == row }
+}
+
+// Only its pairs can get a font of records refused.
+pub fn pack_sample(glyphs: [Sample], pairs: [Pair]) -> glyphpack.Packed {
+  claim succeeds == (kerning.are_known(pairs, glyphs.size) and kerning.are_consistent(pairs))
+
+  prove every glyph in glyphs { fits(metrics.to_row(glyph), metrics.fields<Sample>) } by {
+    a_record_comes_back(glyph)
+  }
+
+  glyphpack.pack(glyphs, pairs)
+}
+
+// This is the whole trip, by the calls that a user makes.
+pub proof fn glyphs_come_back(glyphs: [Sample], pairs: [Pair], id: Int) {
+  claim if glyphpack.pack(glyphs, pairs) returns packed {
+    Font<Sample>.open(packed.bytes) returns font
+      and if font.glyph(id) returns found { found == glyphs.get(id) }
+  }
+
+  if glyphpack.pack(glyphs, pairs) returns packed and Table.decode(packed.bytes) returns table {
+    rows = metrics.to_rows(glyphs)
+    prove every i, glyph in glyphs {
+      metrics.from_row<Sample>(rows[i]) == glyph and rules.broken_by<Sample>(rows[i]) is none
+    } by {
+      a_record_comes_back(glyph)
+    }
+
+    prove table.has_rows(metrics.fields<Sample>, rows)
+    table_has_glyphs<Sample>(table, rows)
+  }
 }
 
 // A generic function's guards are only proved for the types that it's called with.
-pub fn read_sample(bytes: [u8], id: Int) -> Sample? { Font<Sample>.open(bytes).glyph(id) }
+pub fn read_sample(bytes: [u8], id: Int) -> Sample? {
+  claim never panics
+  claim terminates
 
-pub fn pack_sample(glyphs: [Sample], pairs: [Pair]) -> glyphpack.Packed {
-  glyphpack.pack(glyphs, pairs)
+  Font<Sample>.open(bytes).glyph(id)
 }
 
 pub fn pack_sample_rows(rows: [List<Int>], pairs: [Pair]) -> glyphpack.Packed {

@@ -16,16 +16,18 @@ pub data Packed { bytes: List<u8>, layout: Layout }
 // `broken_rules` are the refusals that only the glyph's type could find.
 pub fn pack(fields: [Field], rows: [List<Int>], pairs: [Pair], broken_rules: [Refusal]) -> Packed
     fails Refusals {
-  proved require every broken in broken_rules { broken is :broken_rule(_, _, _) }
-  proved require refusal.are_in_order(broken_rules)
-
   claim succeeds
     == (broken_rules.is_empty()
       and (every row in rows { fits(row, fields) })
       and are_known(pairs, rows.size)
       and are_consistent(pairs))
 
-  claim if fails Refusals { all } {
+  // This isn't a `proved require`, since each importer would have to prove that for its own type.
+  spec are_rules = refusal.are_in_order(broken_rules)
+    and every broken in broken_rules { broken is :broken_rule(_, _, _) }
+
+  claim if fails Refusals { all } { refusal.names_each_value(all, fields, rows) }
+  claim if fails Refusals { all } and are_rules {
     refusal.is_report(all, fields, rows, pairs)
       and (every broken in broken_rules { all.has(broken) })
       and every found in all {

@@ -52,10 +52,19 @@ fn pack_classes(left: [Size], right: [Size]) -> Block {
   }
 
   rows = List.filled_by(left.size, glyph => [Int(left[glyph]), Int(right[glyph])].list())
-  Block.pack(
+  block = Block.pack(
     [tightest("left_class", rows, left_column), tightest("right_class", rows, right_column)],
     rows,
   )
+
+  // With these, the proof is quick. Each importer's release repeats it.
+  prove every glyph in 0..left.size {
+    block.value(glyph, left_column) == left[glyph]
+      and block.value(glyph, right_column) == right[glyph]
+  }
+
+  proof ends_are_stored(block, rows)
+  block
 }
 
 fn pack_pairs(pairs: [Pair]) -> Block {
@@ -87,6 +96,8 @@ fn pack_pairs(pairs: [Pair]) -> Block {
     key_at(block, row) == (pair.left, pair.right) and block.value(row, value_column) == pair.value
   }
 
+  // With this, the proof is quick.
+  proof ends_are_stored(block, rows)
   block
 }
 
@@ -94,14 +105,8 @@ fn pack_pairs(pairs: [Pair]) -> Block {
 fn tightest(name: Str, rows: [List<Int>], column: Size) -> Field {
   proved require every row in rows { column < row.size }
 
-  claim result.name == name
+  claim result.name == name and has_ends(rows, column, result)
   claim every row in rows { result.low <= row[column] <= result.high }
-  claim if rows.is_empty() {
-    result.low == 0 and result.high == 0
-  } else {
-    (any row in rows { row[column] == result.low })
-      and any row in rows { row[column] == result.high }
-  }
 
   first = rows.first() else return Field { name, low: 0, high: 0 }
   var low = first[column], high = low

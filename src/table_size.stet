@@ -36,6 +36,23 @@ spec fn is_tight(block: Block) -> Bool {
   }
 }
 
+// The same, for one column of rows that aren't packed yet.
+spec fn has_ends(rows: [List<Int>], column: Int, field: Field) -> Bool {
+  if rows.is_empty() { return field.low == 0 and field.high == 0 }
+  (any row in rows { row.get(column) == field.low })
+    and any row in rows { row.get(column) == field.high }
+}
+
+proof fn ends_are_stored(block: Block, rows: [List<Int>]) {
+  require block.row_count == rows.size, every row in rows { row.size == block.fields.size }
+  require every column, field in block.fields { has_ends(rows, column, field) }
+  require every row in 0..rows.size {
+    every column in 0..block.fields.size { block.value(row, column) == rows[row][column] }
+  }
+
+  claim is_tight(block)
+}
+
 spec fn has_value(block: Block, column: Int, value: Int) -> Bool {
   any row in 0..block.row_count { block.value(row, column) == value }
 }
