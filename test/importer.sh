@@ -1,0 +1,54 @@
+#!/bin/sh
+# Releases another program that imports the package. A release proves some of the package's claims
+# again, for its own types, so a new claim on generic code could stop it with no other test failing.
+set -eu
+package=$PWD
+folder=$(mktemp -d)
+trap 'rm -rf "$folder"' EXIT
+cd "$folder"
+stet new app tool empty
+cd app
+
+cat > src/main.stet <<'END'
+import fonts/glyphpack { Font, Pair }
+
+// The prover knows little about what this returns.
+fn is_odd(number: Int) -> Bool {
+  var rest = number, found = false
+  while rest > 0 {
+    rest -= 1
+    found = not found
+  }
+
+  found
+}
+
+data Bounds { left: i16, right: i16, bottom: i16, top: i16 }
+  where left <= right, bottom <= top, (right - left) * (top - bottom) <= 100_000
+
+data Glyph { advance: u16, step: u8, outline: Bounds, accent: (Bounds, Bool) }
+  where advance <= 1000, is_odd(advance + step)
+
+fn main() {
+  empty = Bounds { left: 0, right: 0, bottom: 0, top: 0 }
+  glyph = Glyph { advance: 666, step: 1, outline: empty, accent: (empty, true) }
+  font = Font<Glyph>.open(glyphpack.pack([glyph], [Pair { left: 0, right: 0, value: -70 }]).bytes)
+  Console.print("{font.glyph(0) == glyph} {font.kerning(0, 0) == -70}")
+  _ = glyphpack.pack_rows<Glyph>([List.filled(11, 0)]) catch refusals { Console.print("{refusals}") }
+}
+END
+
+stet add "$package" fonts/glyphpack
+stet check --fix
+stet release
+out/main > printed
+diff - printed <<'END'
+true true
+glyph 0: breaks the rule "is_odd(advance + step)"
+END
+
+# A type whose range can't be read really stops the build, and the message names its field.
+sed 's/advance <= 1000/is_odd(advance)/' src/main.stet > changed
+mv changed src/main.stet
+if stet build > printed 2>&1; then exit 1; fi
+grep "The range of advance isn't clear" printed
