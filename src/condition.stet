@@ -49,10 +49,6 @@ type Term = constant(Int?) | number(Text) | magnitude(Text) | other
 // number.
 fn Scope.chain_limits(self, part: [Token]) -> List<Finding> {
   signs = outermost(part, comparisons)
-
-  // No chain goes both ways, so these are the brackets of a call such as `is_multiple<4>(advance)`.
-  if signs.has("<") and signs.has(">") { return [] }
-
   terms = split(part, comparisons).map(term => @term(term))
   limits_from_left(terms, signs)
     + limits_from_left(terms.reversed(), signs.reversed().map(sign => mirrored(sign)))
@@ -104,9 +100,9 @@ fn at_most(name: Str, high: Int?) -> Finding {
 
 fn Scope.term(self, part: [Token]) -> Term {
   written = part.map(token => token.text).join("")
-  text = if written.ends_with(".abs()") { written[..] } else { unwrapped(written) }
+  text = unwrapped(written)
   if text is "true" | "false" { return :other }
-  if @named_in(part).is_empty() { return :constant(text.replace("_", "").to_int()) }
+  if @named_in(part).is_empty() { return :constant(value_of_digits(text)) }
   if @number_at(text) is some(name) { return :number(name) }
   if text.strip_suffix(".abs()") is some(inner) and @number_at(unwrapped(inner)) is some(name) {
     return :magnitude(name)
@@ -115,10 +111,22 @@ fn Scope.term(self, part: [Token]) -> Term {
   :other
 }
 
-// Neither `(a)` nor `Int(a)` changes a value.
+// Digits can have underscores among them, but `_5` is a name.
+fn value_of_digits(text: Str) -> Int? {
+  if text.trim_prefix("-").starts_with("_") { none } else { text.replace("_", "").to_int() }
+}
+
+// Neither `(a)` nor `Int(a)` changes a value, however many times it's done.
 fn unwrapped(text: Str) -> Str {
-  opened = text.strip_prefix("(") else text.strip_prefix("Int(") else return text
-  opened.strip_suffix(")") else text
+  var rest = text
+  while not rest.ends_with(".abs()") {
+    decreases rest.size
+
+    opened = rest.strip_prefix("(") else rest.strip_prefix("Int(") else break
+    rest = opened.strip_suffix(")") else break
+  }
+
+  rest
 }
 
 fn Scope.number_at(self, text: Str) -> Text? {

@@ -25,6 +25,8 @@ pub data Declared {
   name: Text = "",
   low: Int?,
   high: Int?,
+  // A Bool takes one bit, so no condition narrows it or stops the build.
+  is_bool: Bool = false,
   // Whether a condition gives it an end, as opposed to a type such as i16.
   has_own_range: Bool = false,
   // Whether its own `where` has no range among its conditions.
@@ -143,7 +145,7 @@ every wrapper of Metrics is Metrics {
     // carry on would quietly give the field more bits than it needs.
     if not Self.facts.rules.is_empty() and not has_range {
       for edit number in numbers {
-        if number.name.is_empty() { number.is_unclear = true }
+        if number.name.is_empty() and not number.is_bool { number.is_unclear = true }
       }
     }
 
@@ -170,6 +172,7 @@ fn narrow(edit numbers: [Declared], rules: [Rule], is_record: Bool) -> Bool {
     for finding in findings(rule, scope) {
       // A range may be about a field that the type's line skips.
       edit number = numbers.first_where(number => number.name == finding.name) else continue
+      if number.is_bool { continue }
       match finding.limit {
         :at_least(low) => number.low = max(low, number.low else low)
         :at_most(high) => number.high = min(high, number.high else high)
@@ -237,8 +240,7 @@ Int is Metrics {
 }
 
 Bool is Metrics {
-  // No condition can give a Bool a range, so one such as `not is_mark` mustn't stop the build.
-  fn declared() -> List<Declared> { [Declared { low: 0, high: 1, has_own_range: true }] }
+  fn declared() -> List<Declared> { [Declared { low: 0, high: 1, is_bool: true }] }
   fn put(self, edit row: List<Int>) { row.push(Int(self)) }
   fn build(row: [Int], edit at: Int) -> Bool { next(row, edit at) == 1 }
 }

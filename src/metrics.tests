@@ -213,3 +213,15 @@ test "a comparison that needn't hold isn't taken as a range" {
   expect_exact_or_stopped<Either>()
   expect_exact_or_stopped<Branching>()
 }
+
+const _5 = 50
+
+fn size_of<size>() -> Int { size }
+
+data NamedLikeDigits { a: Near, b: i8 } where a <= _5 and b >= 0
+data GenericCall { a: Near, b: i8 } where a <= size_of<4>()
+
+test "a limit that only looks like digits or a chain isn't misread" {
+  expect_exact_or_stopped<NamedLikeDigits>()
+  expect_exact_or_stopped<GenericCall>()
+}

@@ -8,7 +8,7 @@ pub data Token { text: Text, depth: Int }
 
 pub fn of(source: Str) -> List<Token> {
   var tokens = List<Token>(), depth = 0, outer_depths = List<Int>()
-  for text in words_of(source) {
+  for text in with_square_brackets(words_of(source)).filter(word => not word.is_blank()) {
     if text is ")" | "]" | `}` {
       depth = outer_depths.pop() else panic("brackets are matched")
     }
@@ -44,7 +44,25 @@ fn words_of(source: Str) -> List<Text> {
     is_escaped = c == '\\' and quote != '`' and not is_escaped
   }
 
-  words.filter(word => not word.is_blank())
+  words
+}
+
+// Rewrites `f<4>` as `f[4]`, so that it isn't read as a chain. A comparison's `<` has spaces.
+fn with_square_brackets(words: [Text]) -> List<Text> {
+  var rewritten = List<Text>(), open_count: Size = 0
+  for i, word in words {
+    if word == "<" and words.get(i + 1) is some(next) and not next.is_blank() {
+      rewritten.push("[")
+      open_count += 1
+    } else if word.size <= open_count and word.trim_chars(">").is_empty() {
+      rewritten.grow_by(word.size, "]")
+      open_count -= word.size
+    } else {
+      rewritten.push(word)
+    }
+  }
+
+  rewritten
 }
 
 // A run of characters of either of the first two kinds is one token.

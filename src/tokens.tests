@@ -4,7 +4,7 @@ fn outline(source: Str) -> Text {
 }
 
 test "tokens don't depend on spaces" {
-  expect outline("-1_000<=@box.low\n  and a<-1<<2") == "- 1_000 <= @box.low and a < - 1 << 2"
+  expect outline("-1_000<=@box.low\n  and a < -1<<2") == "- 1_000 <= @box.low and a < - 1 << 2"
   expect outline("b is 0..a") == "b is 0 .. a"
 }
 
@@ -17,4 +17,9 @@ test "what's in quotes is one token" {
   for quoted in ["'('", `'\''`, `"a and (b"`, `"\\"`, "`\\`"] {
     expect of("{quoted} and a").map(token => token.text) == [quoted, "and", "a"]
   }
+}
+
+test "the brackets of type arguments aren't comparisons" {
+  expect outline("a < f<List<Int>, 4>(b) < 9") == "a < f [ 'List '[ ''Int '] ', '4 ] ( 'b ) < 9"
+  expect outline("f<List<Int>>() > a >> 1") == "f [ 'List '[ ''Int '] ] ( ) > a >> 1"
 }

@@ -76,3 +76,26 @@ test "another condition beside a range is enforced" {
   expect widths<Even>() == [10]
   expect refusal<Even>([5]) == `glyph 0: breaks the rule "advance % 2 == 0"`
 }
+
+type Near = i8 where -100 <= it <= 100
+
+data Bracketed { a: Near, b: Near } where (((a))) <= ((9)) and Int((b)).abs() <= 3
+
+test "extra parentheses don't hide a range" { expect widths<Bracketed>() == [7, 3] }
+
+fn scaled<factor>(value: Int) -> Int { factor * value }
+
+data Scaled { a: Near, b: Near } where 0 <= a <= scaled<2>(b)
+
+test "a call's type arguments don't hide the range beside it" { expect widths<Scaled>() == [7, 8] }
+
+const marks_are_on = true
+
+data Marked { is_mark: Bool, is_base: Bool, is_on: Bool where it }
+  where is_mark == marks_are_on, Int(is_base) <= 0
+
+test "a Bool takes one bit, whatever is said of it" {
+  expect widths<Marked>() == [1, 1, 1]
+  expect refusal<Marked>([1, 0, 1]) == ""
+  expect refusal<Marked>([1, 1, 1]) == `glyph 0: breaks the rule "Int(is_base) <= 0"`
+}
