@@ -44,7 +44,7 @@ pub data BrokenRule { field: Text, rule: Text }
 // This is worked out as the program is built, so a type that can't be packed stops the build.
 pub const fields<G: Metrics>: List<Field> = checked_fields<G>()
 
-fn checked_fields<G: Metrics>() -> List<Field> {
+pub fn checked_fields<G: Metrics>() -> List<Field> {
   numbers = G.declared()
   found = numbers.map(number => field_from(number))
   if numbers.filter_map(number => doubt(number)) is [message, ..] and not allows_ends<G>(found) {

@@ -1,0 +1,161 @@
+// Prints a program that declares random glyph types, and checks the ranges that each one gets.
+//
+// Each limit is chosen first and then spelled in a random way, so the ranges to expect never come
+// from reading a condition. Its arguments are a seed and the number of types.
+
+import random { Rng }
+
+// A condition on the numbers $0 and $1, and the limits that it puts on each.
+data Part { source: Text, lows: [Int; 2] = [-128; 2], highs: [Int; 2] = [127; 2] }
+
+// These have to hold too, but none is a range.
+const other_conditions = [
+  "$0 != $1",
+  "$0 % 2 == 0",
+  "$0 <= $1",
+  "0 <= $1 - $0 <= 7",
+  "($0 <= 3 or $1 >= 2)",
+  "not ($0 <= 3 and $1 <= 2)",
+  "($0 <= 3 and $1 <= 2 or $1 > 5)",
+  "min($0, $1) <= 3",
+  `(if $0 > 0 and $1 <= 4 and $0 <= 3 { $0 != $1 } else { true })`,
+  `[1, 2].any(step => $0 <= 3 and step > 1 or $1 > step)`,
+]
+
+type Writer {
+  rng: Rng,
+  // Every range of the current type has this number and the next, so that none is empty.
+  center: Int = 0,
+  // Whether the current type may give a constant by its name, and so may stop the build.
+  may_name: Bool = false,
+  // Whether it keeps to plain spellings and commas, for which the compiler gives the range itself.
+  is_plain: Bool = false,
+}
+
+fn Writer.pick(edit self, choices: [Str]) -> Text { choices[@rng.below(choices.size)] }
+
+fn Writer.constant(edit self, value: Int) -> Text {
+  sign = if value < 0 { "-" } else { "" }
+  if @may_name and @rng.chance(0.3) {
+    return @pick(["{sign}n{value.abs()}", "({value} * 1)", "{sign}0x{value.abs().hex(1)}"])
+  }
+
+  if @is_plain { "{value}" } else { @pick(["{value}", "{value}", "({value})", "(({value}))"]) }
+}
+
+fn Writer.number(edit self, which: Int) -> Text {
+  if @is_plain { return "${which}" }
+  @pick(["$", "$", "($)", "Int($)", "Int(($))"]).replace("$", "${which}")
+}
+
+// Writes terms and signs that rise from left to right, either that way or the other way round.
+fn Writer.chain(edit self, words: [Text]) -> Text {
+  if @rng.chance(0.5) { words.join(" ") } else { words.reversed().join(" ").replace("<", ">") }
+}
+
+// Returns a chain of one number or both, with a constant at one end or both.
+fn Writer.range(edit self, numbers: [Int]) -> Part {
+  var part = Part { source: "" }, words = List<Text>()
+  gaps = List.filled_by(numbers.size + 1, _ => @rng.below(2))
+  signs = gaps.map(gap => if gap == 1 { "<" } else { "<=" })
+  (low, high) = (@center - 2 - @rng.below(4), @center + 3 + @rng.below(4))
+  ends = @pick(["low", "high", "both", "both"])
+  if ends != "high" {
+    // It's the nearest constant that counts.
+    if @rng.chance(0.1) { words += ["-20", "<"] }
+    words += [@constant(low), signs[0]]
+  }
+
+  for i, which in numbers {
+    if i > 0 { words.push(signs[i]) }
+    words.push(@number(which))
+    if ends != "high" { part.lows[which] = low + gaps[..=i].sum() }
+    if ends != "low" { part.highs[which] = high - gaps[i + 1..].sum() }
+  }
+
+  if ends != "low" { words += [signs[numbers.size], @constant(high)] }
+  Part { ..part, source: @chain(words) }
+}
+
+fn Writer.magnitude(edit self, which: Int) -> Part {
+  limit = @center.abs() + 1 + @rng.below(4)
+  (sign, written) = if @rng.chance(0.5) { ("<", limit + 1) } else { ("<=", limit) }
+  var part = Part { source: @chain(["{@number(which)}.abs()", sign, @constant(written)]) }
+  part.lows[which] = -limit
+  part.highs[which] = limit
+  part
+}
+
+fn Writer.part_about(edit self, which: Int) -> Part {
+  if @rng.chance(0.7) { @range([which]) } else { @magnitude(which) }
+}
+
+fn Writer.part(edit self) -> Part {
+  which = @rng.below(2)
+  match @rng.below(4) {
+    0 => Part { source: @pick(other_conditions) }
+    1 => @range([which, 1 - which])
+    else => @part_about(which)
+  }
+}
+
+// Returns a `where` for the parts, in which the two numbers have these names.
+fn Writer.clause(edit self, parts: [Part], names: [Str; 2]) -> Text {
+  var text = ""
+  for i, part in parts {
+    joint: Text = if @is_plain {
+      ", "
+    } else {
+      @pick([", ", " and ", " and ", " // it's (not $0 <= 1 and\n    and "])
+    }
+
+    source = if @rng.chance(0.2) { "({part.source})" } else { part.source }
+    text.add("{if i == 0 { " where " } else { joint }}{source}")
+  }
+
+  text.replace("$0", names[0]).replace("$1", names[1])
+}
+
+// Returns the declarations of a type, and the call that checks it.
+fn Writer.glyph_type(edit self, name: Str) -> (Text, Text) {
+  @center = @rng.between(-4, 4)
+  @may_name = @rng.chance(0.25)
+  @is_plain = @rng.chance(0.3)
+  own = List.filled_by(@rng.below(3), _ => @part_about(0))
+  inner = List.filled_by(@rng.below(3), _ => @part())
+  outer = List.filled_by(1 + @rng.below(3), _ => @part())
+
+  prefix = @pick(["", "", "@"])
+  var text = "type {name}A = i8{@clause(own, ["it", ""])}\n"
+  text.add("data {name}In \{ a: {name}A, b: i8 \}{@clause(inner, ["{prefix}a", "{prefix}b"])}\n")
+  text.add(match @rng.below(3) {
+    0 => "type {name} = {name}In{@clause(outer, ["it.a", "it.b"])}"
+    1 => "data {name} \{ box: {name}In \}{@clause(outer, ["{prefix}box.a", "{prefix}box.b"])}"
+    else => "data {name} \{ all: ({name}In, Blank) \}{@clause(outer, ["all.0.a", "all.0.b"])}"
+  })
+
+  parts = own + inner + outer
+  ranges = [0, 1].map(which => {
+    (
+      parts.map(part => part.lows[which]).max() else never,
+      parts.map(part => part.highs[which]).min() else never,
+    )
+  })
+
+  (text, "check<{name}>(\"{name}\", {ranges}, may_stop: {@may_name})")
+}
+
+fn main() {
+  [seed, count] =
+    Env.args().filter_map(argument => argument.to_int()) else panic("give a seed and a count")
+  var writer = Writer { rng: random.new(seed) }
+  types = List.filled_by(count, i => writer.glyph_type("Glyph{i}"))
+
+  Console.print("import /fuzz/check \{ check \}\n\ndata Blank \{\}\n")
+  for value in 0..=12 { Console.print("const n{value} = {value}") }
+  for (declarations, _) in types { Console.print("\n{declarations}") }
+  Console.print("\nfn main() \{\n  stopped = [")
+  for (_, call) in types { Console.print("    {call},") }
+  Console.print("  ].count(outcome => outcome == :stopped)\n")
+  Console.print("  Console.print(\"\{stopped\} of {count} types stop the build\")\n\}")
+}
