@@ -3,6 +3,8 @@
 
 must only panic explicitly
 
+part condition_proofs
+
 import ./tokens { Token }
 
 pub data Finding { name: Text, limit: Limit }
@@ -14,6 +16,14 @@ pub type Limit =
   | unreadable
   // A part of the condition is about this number alone, so it may be meant as its range.
   | possible
+
+pub spec fn Limit.allows(self, value: Int) -> Bool {
+  match self {
+    :at_least(low) => value >= low
+    :at_most(high) => value <= high
+    :unreadable | :possible => true
+  }
+}
 
 // The numbers in the type that has the condition, by their paths from it. A record's condition
 // names its fields, and any other type's says `it`.
@@ -48,10 +58,30 @@ type Term = constant(Int?) | number(Text) | magnitude(Text) | other
 // In a chain such as `0 <= x_min < x_max <= 900`, the nearest constant on each side limits a
 // number.
 fn Scope.chain_limits(self, part: [Token]) -> List<Finding> {
-  signs = outermost(part, comparisons)
-  terms = split(part, comparisons).map(term => @term(term))
-  limits_from_left(terms, signs)
-    + limits_from_left(terms.reversed(), signs.reversed().map(sign => mirrored(sign)))
+  limits_of(split(part, comparisons).map(term => @term(term)), outermost(part, comparisons))
+}
+
+fn limits_of(terms: [Term], signs: [Text]) -> List<Finding> {
+  // No glyph that meets the chain is outside a limit.
+  claim every glyph: Glyph {
+    if meets(glyph, terms, signs) {
+      every finding in result { obeys(glyph, finding) }
+    }
+  }
+
+  turned_terms = terms.reversed()
+  turned_signs = signs.reversed().map(sign => mirrored(sign))
+  from_right = limits_from_left(turned_terms, turned_signs)
+  prove every glyph: Glyph {
+    if meets(glyph, terms, signs) {
+      every finding in from_right { obeys(glyph, finding) }
+    }
+  } by {
+    turned = Glyph { ..glyph, sides: glyph.sides.reversed() }
+    prove meets(turned, turned_terms, turned_signs)
+  }
+
+  limits_from_left(terms, signs) + from_right
 }
 
 table mirrored(sign: Str) -> Text {
@@ -63,25 +93,62 @@ table mirrored(sign: Str) -> Text {
 }
 
 fn limits_from_left(terms: [Term], signs: [Text]) -> List<Finding> {
+  claim every glyph: Glyph {
+    if meets(glyph, terms, signs) {
+      every finding in result { obeys(glyph, finding) }
+    }
+  }
+
   var found = List<Finding>()
   for i, term in terms {
+    invariant every glyph: Glyph {
+      if meets(glyph, terms, signs) {
+        every finding in found { obeys(glyph, finding) }
+      }
+    }
+
     start = terms[..i].find_last_where(earlier => earlier is :constant(_)) else continue
     :constant(value) = terms[start] else panic("a constant was found there")
     between = signs.slice(start, i) else panic("there's a sign between each two terms")
-
-    // The numbers are whole, so each `<` or `>` moves the limit by 1.
-    low = moved(value, between.count(sign => sign == "<"))
-    high = moved(value, -between.count(sign => sign == ">"))
-    has_low = not between.any(sign => sign is ">" | ">=")
-    has_high = not between.any(sign => sign is "<" | "<=")
-    match term {
-      :number(name) => {
-        if has_low { found.push(at_least(name, low)) }
-        if has_high { found.push(at_most(name, high)) }
-      }
-      :magnitude(name) if has_high => found += [at_least(name, negated(high)), at_most(name, high)]
-      else => {}
+    prove every glyph: Glyph {
+      if meets(glyph, terms, signs) { are_apart(glyph.sides[start], between, glyph.sides[i]) }
+    } by {
+      steps_add_up(glyph.sides, signs, start, i)
     }
+
+    found += limits_after(value, between, term)
+  }
+
+  found
+}
+
+// Returns the limits on a term that comes after a constant, with these signs between them.
+fn limits_after(value: Int?, between: [Text], term: Term) -> List<Finding> {
+  claim every glyph: Glyph {
+    every first: Int {
+      every last: Int {
+        if (value is none or value == first)
+            and are_apart(first, between, last)
+            and has_value(glyph, term, last) {
+          every finding in result { obeys(glyph, finding) }
+        }
+      }
+    }
+  }
+
+  // The numbers are whole, so each `<` or `>` moves the limit by 1.
+  low = moved(value, between.count(sign => sign == "<"))
+  high = moved(value, -between.count(sign => sign == ">"))
+  has_low = not between.any(sign => sign is ">" | ">=")
+  has_high = not between.any(sign => sign is "<" | "<=")
+  var found = List<Finding>()
+  match term {
+    :number(name) => {
+      if has_low { found.push(at_least(name, low)) }
+      if has_high { found.push(at_most(name, high)) }
+    }
+    :magnitude(name) if has_high => found += [at_least(name, negated(high)), at_most(name, high)]
+    else => {}
   }
 
   found

@@ -3,7 +3,7 @@
 must only panic explicitly
 
 import type_parts { End, Refused, Rule, Unmet }
-import ./condition { Finding, Scope }
+import ./condition { Finding, Limit, Scope }
 import ./field { Field }
 
 // A `data` record meets this without saying so, if all of its parts do. One with private fields
@@ -76,6 +76,10 @@ fn allows_ends<G: Metrics>(found: [Field]) -> Bool {
 }
 
 fn field_from(number: Declared) -> Field {
+  claim if succeeds {
+    every value: Int { (result.low <= value <= result.high) == number.allows(value) }
+  }
+
   name = number.name
   advice = "Give its range {form}."
   if number.is_unclear {
@@ -173,21 +177,32 @@ fn narrow(edit numbers: [Declared], rules: [Rule], is_record: Bool) -> Bool {
       // A range may be about a field that the type's line skips.
       edit number = numbers.first_where(number => number.name == finding.name) else continue
       if number.is_bool { continue }
-      match finding.limit {
-        :at_least(low) => number.low = max(low, number.low else low)
-        :at_most(high) => number.high = min(high, number.high else high)
-        :unreadable => number.unreadable_limit = rule.source
-        :possible => number.possible_range = rule.source
-      }
-
-      if finding.limit is :at_least(_) | :at_most(_) {
-        number.has_own_range = true
-        has_range = true
-      }
+      number.apply(finding.limit, rule.source)
+      if finding.limit is :at_least(_) | :at_most(_) { has_range = true }
     }
   }
 
   has_range
+}
+
+fn Declared.apply(edit self, limit: Limit, source: Str) {
+  // Neither the range so far nor the new limit is lost, and nothing else is cut off.
+  claim every value: Int {
+    @allows(value) == ((old self).allows(value) and limit.allows(value))
+  }
+
+  match limit {
+    :at_least(low) => @low = max(low, @low else low)
+    :at_most(high) => @high = min(high, @high else high)
+    :unreadable => @unreadable_limit = source
+    :possible => @possible_range = source
+  }
+
+  if limit is :at_least(_) | :at_most(_) { @has_own_range = true }
+}
+
+spec fn Declared.allows(self, value: Int) -> Bool {
+  (@low else value) <= value <= (@high else value)
 }
 
 // The compiler's own range is best where there is one, since it knows the values of constants.
