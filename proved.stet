@@ -76,7 +76,6 @@ pub proof fn packed_rows_open<G: Metrics>(rows: [List<Int>], pairs: [Pair], id: 
 
   if glyphpack.pack_rows<G>(rows, pairs) returns packed
       and Table.decode(packed.bytes) returns table {
-    prove table.has_rows(metrics.fields<G>, rows)
     table_has_glyphs<G>(table, rows)
   }
 }
@@ -153,9 +152,7 @@ pub proof fn a_row_comes_back(row: [Int]) {
 pub fn pack_sample(glyphs: [Sample], pairs: [Pair]) -> glyphpack.Packed {
   claim succeeds == (kerning.are_known(pairs, glyphs.size) and kerning.are_consistent(pairs))
 
-  prove every glyph in glyphs { fits(metrics.to_row(glyph), metrics.fields<Sample>) } by {
-    a_record_comes_back(glyph)
-  }
+  prove every glyph in glyphs { fits(metrics.to_row(glyph), metrics.fields<Sample>) }
 
   glyphpack.pack(glyphs, pairs)
 }

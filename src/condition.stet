@@ -101,12 +101,6 @@ fn limits_from_left(terms: [Term], signs: [Text]) -> List<Finding> {
 
   var found = List<Finding>()
   for i, term in terms {
-    invariant every glyph: Glyph {
-      if meets(glyph, terms, signs) {
-        every finding in found { obeys(glyph, finding) }
-      }
-    }
-
     start = terms[..i].find_last_where(earlier => earlier is :constant(_)) else continue
     :constant(value) = terms[start] else panic("a constant was found there")
     between = signs.slice(start, i) else panic("there's a sign between each two terms")

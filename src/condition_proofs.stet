@@ -48,8 +48,5 @@ proof fn steps_add_up(sides: [Int], signs: [Text], start: Int, end: Int) {
 
   claim are_apart(sides[start], signs[start..end], sides[end])
 
-  if start < end {
-    steps_add_up(sides, signs, start, end - 1)
-    prove signs[start..end] == signs[start..end - 1] + [signs[end - 1]]
-  }
+  if start < end { steps_add_up(sides, signs, start, end - 1) }
 }

@@ -38,6 +38,7 @@ proof fn blocks_are_as_written(table: Table, layout: Layout, bytes: [u8]) {
   claim is_block(bytes, layout.classes.end, layout.pairs)
     and has_values(bytes, layout.pairs, table.pairs)
 
+  // Each block starts where the one before it ends.
   block_is_as_written(table.metrics, layout.metrics, bytes, 4)
   block_is_as_written(table.classes, layout.classes, bytes, layout.metrics.end)
   block_is_as_written(table.pairs, layout.pairs, bytes, layout.classes.end)
@@ -47,10 +48,6 @@ proof fn pairs_are_sorted(table: Table, pairs: BlockLayout, bytes: [u8]) {
   require has_values(bytes, pairs, table.pairs), pairs.row_count == table.pairs.row_count
 
   claim are_sorted(bytes, pairs)
-
-  prove every row in 0..pairs.row_count {
-    key(bytes, pairs, row) == (table.pairs.value(row, 0), table.pairs.value(row, 1))
-  }
 }
 
 proof fn kerning_is_found(table: Table, layout: Layout, bytes: [u8], left: Int, right: Int) {
@@ -87,7 +84,6 @@ proof fn block_is_as_written(block: Block, layout: BlockLayout, bytes: [u8], hea
   claim is_block(bytes, header_start, layout) and has_values(bytes, layout, block)
 
   flat_map_same(layout.columns, column => field_header(column.field), block.fields, field_encoding)
-  prove block.encoding() == header(layout) + block.bits
   prove rows_of(bytes, layout) == block.bits
   prove every field in block.fields { width(field) == field.width() } by { widths_agree(field) }
   prove every i in 0..=block.fields.size { width_before(layout, i) == block.offsets[i] }

@@ -130,6 +130,8 @@ fn columns_of(pairs: [Pair], count: Size) -> List<Line> {
   spec unsorted = columns
   for right in 0..count {
     invariant columns.size == count and cell_count(columns) <= pairs.size
+
+    // The columns so far are sorted, and none has gained or lost a cell.
     invariant every i in 0..right { is_strictly_sorted(columns[i]) }
     invariant every i in 0..count {
       every cell: Cell { columns[i].has(cell) == unsorted[i].has(cell) }
@@ -189,6 +191,7 @@ fn pairs_of(rows: [Line]) -> List<Pair> {
 
   var pairs = List<Pair>()
   for left, row in rows {
+    // The list has each cell of the rows so far, in order.
     invariant pairs.size == cell_count(rows[..left]) and is_listed_in_order(pairs)
     invariant every pair: Pair {
       pairs.has(pair) == (pair.left < left and has_pair(rows, pair))

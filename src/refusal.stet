@@ -52,8 +52,6 @@ pub fn of_rows(rows: [List<Int>], fields: [Field]) -> List<Refusal> {
       is_true_of_rows(refusal, fields, rows) and place(refusal) < (0, glyph)
     }
 
-    invariant are_in_order(refusals)
-
     refusals.append(of_row(glyph, row, fields))
   }
 
@@ -100,7 +98,6 @@ fn unknown_glyphs(pairs: [Pair], glyph_count: Size) -> List<Refusal> {
   var refusals = List<Refusal>()
   for i, pair in pairs {
     invariant every refusal in refusals { is_unknown_glyph(refusal, pairs[..i], glyph_count) }
-    invariant are_in_order(refusals) and names_each_unknown(refusals, pairs[..i], glyph_count)
 
     if not (0 <= pair.left < glyph_count) { refusals.push(:unknown_glyph(i, pair.left)) }
     if not (0 <= pair.right < glyph_count) and pair.right != pair.left {
@@ -125,12 +122,10 @@ fn conflicts(pairs: [Pair]) -> List<Refusal> {
       first.get((pairs[j].left, pairs[j].right)) is some(at) and at <= j
     }
 
-    invariant refusals.is_empty() or not are_consistent(pairs)
     invariant not refusals.is_empty() or every j in 0..i {
       first.get((pairs[j].left, pairs[j].right)) is some(at) and pairs[at].value == pairs[j].value
     }
 
-    invariant are_in_order(refusals)
     invariant every refusal in refusals {
       refusal is :conflict(at, earlier) and at < i and conflict(pairs, at, earlier)
     }

@@ -22,12 +22,9 @@ pub fn refusals<G: Metrics>(rows: [List<Int>]) -> List<Refusal> {
 
   var all = List<Refusal>()
   for glyph, row in rows {
-    invariant refusal.are_in_order(all)
     invariant every found in all {
       found is :broken_rule(id, field, rule) and id < glyph and breaks<G>(rows[id], field, rule)
     }
-
-    invariant every id in 0..glyph { is_reported<G>(all, id, rows[id]) }
 
     // A row that doesn't fit can't be built, and packing refuses it.
     if not refusal.of_row(glyph, row, fields<G>).is_empty() { continue }
@@ -50,8 +47,6 @@ pub fn first_broken_glyph<G: Metrics>(table: Table) -> Size? {
   // them.
   count = table.metrics.row_count
   for glyph in 0..(if table.metrics.bits.is_empty() { min(count, 1) } else { count }) {
-    invariant every id in 0..glyph { is_glyph<G>(table, id) }
-
     row = table.row(glyph) else never
     if broken_by<G>(row) is not none { return glyph }
   }

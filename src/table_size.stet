@@ -97,6 +97,7 @@ pub proof fn kerning_range_is_tightest(table: Table, pairs: [Pair]) {
     is_listed(field.low, pairs) and is_listed(field.high, pairs)
   }
 
+  // Each end is the value of some row.
   if table.pairs.row_count > 0 {
     stored_value_is_listed(table, pairs, row_with(table.pairs, value_column, field.low))
     stored_value_is_listed(table, pairs, row_with(table.pairs, value_column, field.high))
@@ -113,6 +114,8 @@ proof fn stored_value_is_listed(table: Table, pairs: [Pair], row: Int) {
   claim is_listed(table.pairs.value(row, value_column), pairs)
 
   (left_class, right_class) = key_at(table.pairs, row)
+
+  // Each of the two classes has a glyph, and the kerning of those glyphs is the row's value.
   left = row_with(table.classes, left_column, left_class)
   right = row_with(table.classes, right_column, right_class)
   row_gives_kerning(table.pairs, row, left_class, right_class)
