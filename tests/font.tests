@@ -114,3 +114,9 @@ test "a table with any one bit flipped is refused, or can be read to its end" {
     }
   }
 }
+
+data Stepped { advance: u8, step: u8 } where advance / step < 9
+
+test "a division by 0 in a condition is a broken rule, and not a panic" {
+  expect pack_rows<Stepped>([[1, 0]]) fails Refusals { all: [:broken_rule(0, "", _)] }
+}
