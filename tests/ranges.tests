@@ -1,6 +1,6 @@
 // A range that's declared on the record, in the forms that designers write.
 
-import glyphpack { Metrics, pack_rows }
+import glyphpack { Font, Metrics, pack, pack_rows }
 
 fn widths<G: Metrics>() -> List<Int> { glyphpack.fields<G>().map(field => Int(field.width())) }
 
@@ -98,4 +98,23 @@ test "a Bool takes one bit, whatever is said of it" {
   expect widths<Marked>() == [1, 1, 1]
   expect refusal<Marked>([1, 0, 1]) == ""
   expect refusal<Marked>([1, 1, 1]) == `glyph 0: breaks the rule "Int(is_base) <= 0"`
+}
+
+fn comes_back<G: Metrics + Equal + Copy>(glyph: G) -> Bool {
+  Font<G>.open(pack([glyph]).bytes).glyph(0) == glyph
+}
+
+data Spacing { advance: i16, is_mark: Bool }
+  where if is_mark { advance == 0 } and 0 <= advance <= 1000
+
+test "a range after an `if` with no `else` is found" {
+  expect widths<Spacing>() == [10, 1]
+  expect refusal<Spacing>([1001, 0]) == "glyph 0: advance is 1001, outside 0 to 1000"
+}
+
+data Exempt { advance: i16, is_mark: Bool, is_wide: Bool }
+  where 0 <= advance <= 1000 and if is_mark { advance == 0 } or is_wide
+
+test "an `or` after an `if` with no `else` lets in more glyphs" {
+  expect comes_back(Exempt { advance: 3000, is_mark: false, is_wide: true })
 }
