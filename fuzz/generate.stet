@@ -22,6 +22,23 @@ const other_conditions = [
   `[1, 2].any(step => $0 <= 3 and step > 1 or $1 > step)`,
 ]
 
+// Their braces could be mistaken for the block of an `if`.
+const records = [
+  `Spot { x: $0 } != Spot { x: 1 }`,
+  `Spot { x: $1 } is Spot { x: 2 }`,
+  `Tagged<i8> { x: $0 } != Tagged<i8> { x: $1 }`,
+]
+
+const preamble = `
+  import /fuzz/check { check }
+
+  data Blank {}
+  data Spot { x: Int }
+  data Tagged<T> { x: T }
+
+  const steps = [0, 1]
+  `
+
 type Writer {
   rng: Rng,
   // Every range of the current type has this number and the next, so that none is empty.
@@ -30,6 +47,8 @@ type Writer {
   may_name: Bool = false,
   // Whether it keeps to plain spellings and commas, for which the compiler gives the range itself.
   is_plain: Bool = false,
+  // Stet has no shadowing, so each variable gets a new name.
+  variable_count: Int = 0,
 }
 
 fn Writer.pick(edit self, choices: [Str]) -> Text { choices[@rng.below(choices.size)] }
@@ -90,11 +109,50 @@ fn Writer.part_about(edit self, which: Int) -> Part {
   if @rng.chance(0.7) { @range([which]) } else { @magnitude(which) }
 }
 
+// Returns any Bool that an `and` or an `or` can follow, from the grammar of a condition.
+// allow(may-not-terminate): each level has a smaller depth
+fn Writer.operand(edit self, depth: Int) -> Text {
+  if depth == 0 { return @part_about(@rng.below(2)).source }
+  inner = @logic(depth - 1)
+  match @rng.below(9) {
+    0 => "not {@operand(depth - 1)}"
+    1 => "({inner})"
+    2 => "(if {inner} \{ {@logic(depth - 1)} \} else \{ false \})"
+    3 => "(match $0 \{ 0 => true; else => {inner} \})"
+    4 => @quantified(inner)
+    5 => @pick(records)
+    6 => @operand(0)
+    else => "if {inner} \{ {@logic(depth - 1)} \}"
+  }
+}
+
+fn Writer.quantified(edit self, body: Str) -> Text {
+  @variable_count += 1
+  head = @pick(["# in 0..2", "# in [0, 1]", "# in steps", "_, # in steps", "# in steps, _ in 0..#"])
+  "{@pick(["every", "any"])} {head} \{ # > 0 or {body} \}".replace("#", "v{@variable_count}")
+}
+
+fn Writer.logic(edit self, depth: Int) -> Text {
+  var text = @operand(depth)
+  for _ in 0..@rng.below(3) {
+    text.add("{@pick([" and ", " and ", " or "])}{@operand(depth)}")
+  }
+
+  text
+}
+
+// Returns a condition on both numbers that's full of comparisons, none of which has to hold.
+fn Writer.tangle(edit self) -> Text {
+  inner = @logic(1 + @rng.below(2))
+  @pick(["if # \{ $0 != $1 \}", "(# or $0 != $1)", "not (# and $0 == $1)"]).replace("#", inner)
+}
+
 fn Writer.part(edit self) -> Part {
   which = @rng.below(2)
-  match @rng.below(4) {
+  match @rng.below(5) {
     0 => Part { source: @pick(other_conditions) }
-    1 => @range([which, 1 - which])
+    1 => Part { source: @tangle() }
+    2 => @range([which, 1 - which])
     else => @part_about(which)
   }
 }
@@ -151,7 +209,7 @@ fn main() {
   var writer = Writer { rng: random.new(seed) }
   types = List.filled_by(count, i => writer.glyph_type("Glyph{i}"))
 
-  Console.print("import /fuzz/check \{ check \}\n\ndata Blank \{\}\n")
+  Console.print(preamble)
   for value in 0..=12 { Console.print("const n{value} = {value}") }
   for (declarations, _) in types { Console.print("\n{declarations}") }
   Console.print("\nfn main() \{\n  stopped = [")
