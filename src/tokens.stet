@@ -2,26 +2,49 @@
 
 must only panic explicitly
 
-// A path such as `@box.low.abs` is one token. `depth` counts the brackets around a token, and a
-// bracket is outside itself.
+// A path such as `@box.low.abs` is one token. `depth` counts the brackets and heads around a token,
+// and a bracket is outside itself.
 pub data Token { text: Text, depth: Int }
 
+// An `and` in the head of an `if` isn't in brackets, but has to count as if it were. So a head
+// lasts from an `if`, a `match` or the `in` of an `every` or an `any` to the end of its block.
+type Opening = bracket | branch_head | variable_head | block
+
 pub fn of(source: Str) -> List<Token> {
-  var tokens = List<Token>(), depth = 0, outer_depths = List<Int>()
+  var tokens = List<Token>(), open = List<Opening>()
   for text in with_square_brackets(words_of(source)).filter(word => not word.is_blank()) {
     if text is ")" | "]" | `}` {
-      depth = outer_depths.pop() else panic("brackets are matched")
+      closed = open.pop() else panic("brackets are matched")
+      tokens.push(Token { text, depth: open.size })
+      if closed == :block { _ = open.pop() }
+    } else {
+      opening = opened_by(text, tokens, open)
+      tokens.push(Token { text, depth: open.size })
+      if opening is some(opened) { open.push(opened) }
     }
-
-    tokens.push(Token { text, depth })
-    if text is "(" | "[" | `{` { outer_depths.push(depth) }
-
-    // An `and` in the head of an `if` isn't in brackets, but has to count as if it were. No
-    // operator can follow an `if` or a `match`, so all of the rest is inside it.
-    if text is "(" | "[" | `{` | "if" | "match" { depth += 1 }
   }
 
   tokens
+}
+
+fn opened_by(text: Str, earlier: [Token], open: [Opening]) -> Opening? {
+  is_in_head = open.last() is some(:branch_head | :variable_head)
+  match text {
+    "if" | "match" => :branch_head
+    // Several variables share one block.
+    "in" if open.last() != :variable_head => :variable_head
+    `{` if is_in_head and not has_own_braces(earlier, open.size) => :block
+    "(" | "[" | `{` => :bracket
+    else => none
+  }
+}
+
+// Whether the tokens end in an `else`, or in a record's name and any type arguments.
+fn has_own_braces(tokens: [Token], depth: Int) -> Bool {
+  if tokens.last()?.text == "else" { return true }
+  path = tokens.last_where(token => token.depth <= depth and token.text is not "[" | "]")
+    else return false
+  (path.text.split('.').last() else "").get(0) is some('A'..='Z')
 }
 
 fn words_of(source: Str) -> List<Text> {

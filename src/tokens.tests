@@ -13,6 +13,15 @@ test "brackets and branches are deeper than what's around them" {
   expect outline(`(if a and b { c }) and d`) == `( 'if ''a ''and ''b ''{ '''c ''} ) and d`
 }
 
+test "a head ends with its own block, and not with other braces in it" {
+  expect outline(`if a { b } or c`) == `if 'a '{ ''b '} or c`
+  expect outline(`if a is m.R<4> { } or t[0] { } or c`)
+    == `if 'a 'is 'm.R '[ ''4 '] '{ '} 'or 't '[ ''0 '] '{ '} or c`
+  expect outline(`if any i in a, j in [b] { } or c { } or d`)
+    == `if 'any 'i 'in ''a '', ''j ''in ''[ '''b ''] ''{ ''} 'or 'c '{ '} or d`
+  expect outline(`if if a { } else { } { } or b`) == `if 'if ''a ''{ ''} 'else '{ '} '{ '} or b`
+}
+
 test "what's in quotes is one token" {
   for quoted in ["'('", `'\''`, `"a and (b"`, `"\\"`, "`\\`"] {
     expect of("{quoted} and a").map(token => token.text) == [quoted, "and", "a"]
