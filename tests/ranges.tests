@@ -118,3 +118,28 @@ data Exempt { advance: i16, is_mark: Bool, is_wide: Bool }
 test "an `or` after an `if` with no `else` lets in more glyphs" {
   expect comes_back(Exempt { advance: 3000, is_mark: false, is_wide: true })
 }
+
+type Tracked = distinct Advance
+type Ink = distinct Extent
+
+data Wrapped { advance: Tracked, ink: Ink, shared: Frozen<Extent> }
+  where advance.value <= 1000,
+    0 <= ink.value.low <= ink.value.high <= 900,
+    0 <= shared.value.low <= 3,
+    0 <= shared.high <= 7
+
+test "a range on the `.value` of a distinct type is found" {
+  expect widths<Wrapped>() == [10, 10, 10, 2, 3]
+  expect refusal<Wrapped>([1001, 0, 0, 0, 0]) == "glyph 0: advance is 1001, outside 0 to 1000"
+}
+
+data Delta { value: Extent, low: i16 }
+type Variation = distinct Delta
+
+data Varying { delta: Variation } where 0 <= delta.value.low <= 9
+
+test "such a range doesn't go to a field that's called `value`" {
+  expect widths<Varying>() == [16, 16, 4]
+  delta = Variation(Delta { value: Extent { low: -200, high: 0 }, low: 9 })
+  expect comes_back(Varying { delta })
+}
