@@ -174,6 +174,36 @@ fn Writer.clause(edit self, parts: [Part], names: [Str; 2]) -> Text {
   text.replace("$0", names[0]).replace("$1", names[1])
 }
 
+// A type, the last name that was declared in it, and the path by which a condition reaches inside.
+data Holder { type: Text, name: Text, path: Text = "" }
+
+fn Holder.is_box(self) -> Bool { @type.ends_with(">") }
+
+fn Holder.in_distinct(self, edit declarations: Text) -> Holder {
+  declarations.add("type {@name}D = distinct {@type}\n")
+  Holder { type: "{@name}D", name: "{@name}D", path: ".value{@path}" }
+}
+
+// Puts the type inside another, of any kind that can be packed.
+fn Writer.wrap(edit self, inner: Holder, edit declarations: Text) -> Holder {
+  Holder { type, path, name } = inner
+  match @rng.below(4) {
+    0 => inner.in_distinct(edit declarations)
+    1 => Holder { type: "({type}, Blank)", name, path: ".0{path}" }
+    // The compiler refuses a `.value` that could mean two things.
+    2 if not path.starts_with(".value") and not inner.is_box() => Holder {
+      type: "{@pick(["Box", "Frozen"])}<{type}>",
+      name,
+      path: "{@pick([".value", ""])}{path}",
+    }
+    else => {
+      field = @pick(["all", "value"])
+      declarations.add("data {name}R \{ {field}: {type} \}\n")
+      Holder { type: "{name}R", name: "{name}R", path: ".{field}{path}" }
+    }
+  }
+}
+
 // Returns the declarations of a type, and the call that checks it.
 fn Writer.glyph_type(edit self, name: Str) -> (Text, Text) {
   @center = @rng.between(-4, 4)
@@ -185,12 +215,22 @@ fn Writer.glyph_type(edit self, name: Str) -> (Text, Text) {
 
   prefix = @pick(["", "", "@"])
   var text = "type {name}A = i8{@clause(own, ["it", ""])}\n"
-  text.add("data {name}In \{ a: {name}A, b: i8 \}{@clause(inner, ["{prefix}a", "{prefix}b"])}\n")
-  text.add(match @rng.below(3) {
-    0 => "type {name} = {name}In{@clause(outer, ["it.a", "it.b"])}"
-    1 => "data {name} \{ box: {name}In \}{@clause(outer, ["{prefix}box.a", "{prefix}box.b"])}"
-    else => "data {name} \{ all: ({name}In, Blank) \}{@clause(outer, ["all.0.a", "all.0.b"])}"
-  })
+  var a = Holder { type: "{name}A", name: "{name}A" }
+  if not own.is_empty() and @rng.chance(0.3) { a = a.in_distinct(edit text) }
+  text.add("data {name}In \{ a: {a.type}, b: i8 \}")
+  text.add("{@clause(inner, ["{prefix}a{a.path}", "{prefix}b"])}\n")
+
+  var holder = Holder { type: "{name}In", name: "{name}In" }
+  for _ in 0..@rng.below(4) { holder = @wrap(holder, edit text) }
+
+  // A Box or a Frozen can't have a `where`.
+  (head, root) = if not holder.is_box() and @rng.chance(0.3) {
+    ("type {name} = {holder.type}", "it{holder.path}")
+  } else {
+    ("data {name} \{ box: {holder.type} \}", "{prefix}box{holder.path}")
+  }
+
+  text.add("{head}{@clause(outer, ["{root}.a{a.path}", "{root}.b"])}")
 
   parts = own + inner + outer
   ranges = [0, 1].map(which => {
