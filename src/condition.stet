@@ -25,9 +25,12 @@ pub spec fn Limit.allows(self, value: Int) -> Bool {
   }
 }
 
-// The numbers in the type that has the condition, by their paths from it. A record's condition
-// names its fields, and any other type's says `it`.
-pub data Scope { names: List<Text>, is_record: Bool }
+// The numbers in the type that has the condition. A record's condition names its fields, and any
+// other type's says `it`.
+pub data Scope { numbers: List<Number>, is_record: Bool }
+
+// `paths` are the ways in which a condition can reach the number from the type.
+pub data Number { name: Text, paths: List<Text> }
 
 pub fn read_limits(source: Str, scope: Scope) -> List<Finding> { scope.findings(tokens.of(source)) }
 
@@ -192,7 +195,7 @@ fn unwrapped(text: Str) -> Str {
 
 fn Scope.number_at(self, text: Str) -> Text? {
   path = try @path_of(text)
-  if @names.has(path) { path } else { none }
+  @numbers.first_where(number => number.paths.has(path))?.name
 }
 
 // Returns each number that the part's value can depend on.
@@ -205,12 +208,18 @@ fn Scope.named_in(self, part: [Token]) -> List<Text> {
     if numbers.is_empty() { @numbers_under(text.cut_last('.').0) } else { numbers }
   })
 
-  @names.filter(name => named.has(name))
+  @numbers.map(number => number.name).filter(name => named.has(name))
 }
 
 fn Scope.numbers_under(self, text: Str) -> List<Text> {
-  path = @path_of(text) else return []
-  @names.filter(name => path.is_empty() or name == path or name.starts_with("{path}."))
+  outer = @path_of(text) else return []
+  @numbers
+    .filter(number => number.paths.any(path => is_under(path, outer)))
+    .map(number => number.name)
+}
+
+pub fn is_under(path: Str, outer: Str) -> Bool {
+  outer.is_empty() or path == outer or path.starts_with("{outer}.")
 }
 
 // Returns the path that the text would be to a part of the type, which is empty for all of it.

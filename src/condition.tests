@@ -9,7 +9,9 @@ fn shown(found: [Finding]) -> Text {
     .join(", ")
 }
 
-const record = Scope { names: ["a", "b", "box.low", "box.high"], is_record: true }
+fn plain(name: Str) -> Number { Number { name, paths: [name] } }
+
+const record = Scope { numbers: ["a", "b", "box.low", "box.high"].map(plain), is_record: true }
 
 fn on_record(source: Str) -> Text { shown(read_limits(source, record)) }
 
@@ -60,7 +62,7 @@ test "any other condition on one number is possibly its range, unless it has % o
 }
 
 test "outside a record, only `it` names a number" {
-  scope = Scope { names: ["low", "high"], is_record: false }
+  scope = Scope { numbers: ["low", "high"].map(plain), is_record: false }
   expect shown(read_limits("it.high <= low", scope)) == "high unreadable, high?"
 }
 

@@ -3,7 +3,7 @@
 must only panic explicitly
 
 import type_parts { End, Refused, Rule, Unmet }
-import ./condition { Finding, Limit, Scope }
+import ./condition { Finding, Limit, Number, Scope }
 import ./field { Field }
 
 // A `data` record meets this without saying so, if all of its parts do. One with private fields
@@ -23,6 +23,8 @@ pub trait Metrics: Owned reads, builds {
 // What's known of one number's range. Its name is its path from the type that was asked.
 pub data Declared {
   name: Text = "",
+  // How a condition can reach it. Unlike its name, these may have a wrapper's `.value`.
+  paths: List<Text> = [""],
   low: Int?,
   high: Int?,
   // A Bool takes one bit, so no condition narrows it or stops the build.
@@ -115,7 +117,11 @@ every record of Metrics is Metrics {
     var numbers = List<Declared>()
     for part<F> in Self {
       for number in F.declared() {
-        numbers.push(Declared { ..number, name: path(part.name, part.index, number.name) })
+        numbers.push(Declared {
+          ..number,
+          name: path(part.name, part.index, number.name),
+          paths: number.paths.map(inner => path(part.name, part.index, inner)),
+        })
       }
     }
 
@@ -138,16 +144,21 @@ every record of Metrics is Metrics {
   }
 }
 
-// A refined or distinct type.
+// A refined or distinct type, a Box or a Frozen. Only a refined type has rules, since a distinct
+// type with a `where` is a refinement of one that has none.
 every wrapper of Metrics is Metrics {
   fn declared() -> List<Declared> {
     var numbers = List<Declared>()
     for part<F> in Self { numbers.append(F.declared()) }
-    has_range = narrow(edit numbers, Self.facts.rules, is_record: false)
+    if Self.facts.rules.is_empty() {
+      for edit number in numbers { number.paths = wrapped_paths(number.paths) }
+      return numbers
+    }
 
     // A condition such as `is_small(it)` may be meant as the range, but can't be read as one. To
     // carry on would quietly give the field more bits than it needs.
-    if not Self.facts.rules.is_empty() and not has_range {
+    has_range = narrow(edit numbers, Self.facts.rules, is_record: false)
+    if not has_range {
       for edit number in numbers {
         if number.name.is_empty() and not number.is_bool { number.is_unclear = true }
       }
@@ -167,10 +178,18 @@ every wrapper of Metrics is Metrics {
   }
 }
 
+// What's inside a distinct type, a Box or a Frozen is its `.value`. That can often be left out, and
+// the compiler has refused any condition in which it can't.
+fn wrapped_paths(paths: [Text]) -> List<Text> {
+  paths.map(inner => path("value", 0, inner))
+    + paths.filter(inner => not condition.is_under(inner, "value"))
+}
+
 // Applies what the rules say to the numbers that they're about, and returns whether any has a
 // range.
 fn narrow(edit numbers: [Declared], rules: [Rule], is_record: Bool) -> Bool {
-  scope = Scope { names: numbers.map(number => number.name), is_record }
+  named = numbers.map(number => Number { name: number.name, paths: number.paths })
+  scope = Scope { numbers: named, is_record }
   var has_range = rules.any(rule => rule.range is not none)
   for rule in rules {
     for finding in findings(rule, scope) {
