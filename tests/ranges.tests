@@ -143,3 +143,16 @@ test "such a range doesn't go to a field that's called `value`" {
   delta = Variation(Delta { value: Extent { low: -200, high: 0 }, low: 9 })
   expect comes_back(Varying { delta })
 }
+
+// An angle's size is how far it is from upright, either way.
+type Slant = distinct Int where 0 <= it < 360
+type Turn = u16 where it < 360
+
+fn Slant.abs(self) -> Int { min(Int(self), 360 - Int(self)) }
+fn Turn.abs(self) -> Int { min(Int(self), 360 - Int(self)) }
+
+data Slanted { slant: Slant, turn: Turn } where slant.abs() <= 45, turn.abs() <= 45
+
+test "a type's own `abs` isn't taken for the absolute value" {
+  expect comes_back(Slanted { slant: 350, turn: 350 })
+}
