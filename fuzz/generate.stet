@@ -26,7 +26,7 @@ const other_conditions = [
 const records = [
   `Spot { x: $0 } != Spot { x: 1 }`,
   `Spot { x: $1 } is Spot { x: 2 }`,
-  `Tagged<i8> { x: $0 } != Tagged<i8> { x: $1 }`,
+  `Tagged<Int> { x: $0 } != Tagged<Int> { x: $1 }`,
 ]
 
 const preamble = `
@@ -179,16 +179,14 @@ data Holder { type: Text, name: Text, path: Text = "" }
 
 fn Holder.is_box(self) -> Bool { @type.ends_with(">") }
 
-fn Holder.in_distinct(self, edit declarations: Text) -> Holder {
-  declarations.add("type {@name}D = distinct {@type}\n")
-  Holder { type: "{@name}D", name: "{@name}D", path: ".value{@path}" }
-}
-
 // Puts the type inside another, of any kind that can be packed.
 fn Writer.wrap(edit self, inner: Holder, edit declarations: Text) -> Holder {
   Holder { type, path, name } = inner
   match @rng.below(4) {
-    0 => inner.in_distinct(edit declarations)
+    0 => {
+      declarations.add("type {name}D = distinct {type}\n")
+      Holder { type: "{name}D", name: "{name}D", path: ".value{path}" }
+    }
     1 => Holder { type: "({type}, Blank)", name, path: ".0{path}" }
     // The compiler refuses a `.value` that could mean two things.
     2 if not path.starts_with(".value") and not inner.is_box() => Holder {
@@ -211,14 +209,20 @@ fn Writer.glyph_type(edit self, name: Str) -> (Text, Text) {
   @is_plain = @rng.chance(0.3)
   own = List.filled_by(@rng.below(3), _ => @part_about(0))
   inner = List.filled_by(@rng.below(3), _ => @part())
-  outer = List.filled_by(1 + @rng.below(3), _ => @part())
+  var outer = List.filled_by(1 + @rng.below(3), _ => @part())
 
   prefix = @pick(["", "", "@"])
   var text = "type {name}A = i8{@clause(own, ["it", ""])}\n"
-  var a = Holder { type: "{name}A", name: "{name}A" }
-  if not own.is_empty() and @rng.chance(0.3) { a = a.in_distinct(edit text) }
-  text.add("data {name}In \{ a: {a.type}, b: i8 \}")
-  text.add("{@clause(inner, ["{prefix}a{a.path}", "{prefix}b"])}\n")
+  var a_type = "{name}A", a_number = "#", has_own_abs = false
+  if @rng.chance(0.3) {
+    a_type = "{name}AD"
+    a_number = if own.is_empty() { "Int(#)" } else { "#.value" }
+    text.add("type {a_type} = distinct {name}A\nfn {a_type}.abs(self) -> Int \{ 0 \}\n")
+    has_own_abs = @rng.chance(0.3)
+  }
+
+  text.add("data {name}In \{ a: {a_type}, b: i8 \}")
+  text.add("{@clause(inner, [a_number.replace("#", "{prefix}a"), "{prefix}b"])}\n")
 
   var holder = Holder { type: "{name}In", name: "{name}In" }
   for _ in 0..@rng.below(4) { holder = @wrap(holder, edit text) }
@@ -230,7 +234,13 @@ fn Writer.glyph_type(edit self, name: Str) -> (Text, Text) {
     ("data {name} \{ box: {holder.type} \}", "{prefix}box{holder.path}")
   }
 
-  text.add("{head}{@clause(outer, ["{root}.a{a.path}", "{root}.b"])}")
+  // This looks like a range, but any value meets it.
+  if has_own_abs {
+    size = @pick(["#.abs()", "(#).abs()", "Int(#.abs())"]).replace("#", "{root}.a")
+    outer.push(Part { source: @chain([size, "<=", "1"]) })
+  }
+
+  text.add("{head}{@clause(outer, [a_number.replace("#", "{root}.a"), "{root}.b"])}")
 
   parts = own + inner + outer
   ranges = [0, 1].map(which => {
@@ -240,7 +250,7 @@ fn Writer.glyph_type(edit self, name: Str) -> (Text, Text) {
     )
   })
 
-  (text, "check<{name}>(\"{name}\", {ranges}, may_stop: {@may_name})")
+  (text, "check<{name}>(\"{name}\", {ranges}, may_stop: {@may_name or has_own_abs})")
 }
 
 fn main() {
