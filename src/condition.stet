@@ -14,6 +14,8 @@ pub type Limit =
   | at_most(Int)
   // The number is limited by a constant whose value isn't in the source, such as `em`.
   | unreadable
+  // The number is limited by way of an `abs` that the designer declared, which could mean anything.
+  | own_abs
   // A part of the condition is about this number alone, so it may be meant as its range.
   | possible
 
@@ -21,7 +23,7 @@ pub spec fn Limit.allows(self, value: Int) -> Bool {
   match self {
     :at_least(low) => value >= low
     :at_most(high) => value <= high
-    :unreadable | :possible => true
+    :unreadable | :own_abs | :possible => true
   }
 }
 
@@ -29,8 +31,11 @@ pub spec fn Limit.allows(self, value: Int) -> Bool {
 // other type's says `it`.
 pub data Scope { numbers: List<Number>, is_record: Bool }
 
-// `paths` are the ways in which a condition can reach the number from the type.
-pub data Number { name: Text, paths: List<Text> }
+pub data Number { name: Text, routes: List<Route> }
+
+// A way in which a condition can reach a number. `has_abs` says whether it ends at a type that has
+// Stet's `abs`. An unsigned or a distinct type doesn't, so it may declare its own.
+pub data Route { path: Text = "", has_abs: Bool = false }
 
 pub fn read_limits(source: Str, scope: Scope) -> List<Finding> { scope.findings(tokens.of(source)) }
 
@@ -56,7 +61,7 @@ fn Scope.findings(self, part: [Token]) -> List<Finding> {
 const comparisons = ["<", "<=", "==", ">=", ">"]
 
 // What's on one side of a comparison. `:constant` has its value, if that's written in digits.
-type Term = constant(Int?) | number(Text) | magnitude(Text) | other
+type Term = constant(Int?) | number(Text) | magnitude(Text) | own_abs(Text) | other
 
 // In a chain such as `0 <= x_min < x_max <= 900`, the nearest constant on each side limits a
 // number.
@@ -145,6 +150,7 @@ fn limits_after(value: Int?, between: [Text], term: Term) -> List<Finding> {
       if has_high { found.push(at_most(name, high)) }
     }
     :magnitude(name) if has_high => found += [at_least(name, negated(high)), at_most(name, high)]
+    :own_abs(name) if has_high => found.push(Finding { name, limit: :own_abs })
     else => {}
   }
 
@@ -167,12 +173,10 @@ fn Scope.term(self, part: [Token]) -> Term {
   text = unwrapped(written)
   if text is "true" | "false" { return :other }
   if @named_in(part).is_empty() { return :constant(value_of_digits(text)) }
-  if @number_at(text) is some(name) { return :number(name) }
-  if text.strip_suffix(".abs()") is some(inner) and @number_at(unwrapped(inner)) is some(name) {
-    return :magnitude(name)
-  }
-
-  :other
+  if @number_at(text) is some((name, _)) { return :number(name) }
+  inner = text.strip_suffix(".abs()") else return :other
+  (name, route) = @number_at(unwrapped(inner)) else return :other
+  if route.has_abs or inner.contains("Int(") { :magnitude(name) } else { :own_abs(name) }
 }
 
 // Digits can have underscores among them, but `_5` is a name.
@@ -193,9 +197,13 @@ fn unwrapped(text: Str) -> Str {
   rest
 }
 
-fn Scope.number_at(self, text: Str) -> Text? {
+fn Scope.number_at(self, text: Str) -> (Text, Route)? {
   path = try @path_of(text)
-  @numbers.first_where(number => number.paths.has(path))?.name
+  for Number { name, routes } in @numbers {
+    if routes.first_where(route => route.path == path) is some(route) { return (name, route) }
+  }
+
+  none
 }
 
 // Returns each number that the part's value can depend on.
@@ -214,7 +222,7 @@ fn Scope.named_in(self, part: [Token]) -> List<Text> {
 fn Scope.numbers_under(self, text: Str) -> List<Text> {
   outer = @path_of(text) else return []
   @numbers
-    .filter(number => number.paths.any(path => is_under(path, outer)))
+    .filter(number => number.routes.any(route => is_under(route.path, outer)))
     .map(number => number.name)
 }
 

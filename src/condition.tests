@@ -4,12 +4,15 @@ fn shown(found: [Finding]) -> Text {
       :at_least(low) => "{finding.name} >= {low}"
       :at_most(high) => "{finding.name} <= {high}"
       :unreadable => "{finding.name} unreadable"
+      :own_abs => "{finding.name} by its own abs"
       :possible => "{finding.name}?"
     })
     .join(", ")
 }
 
-fn plain(name: Str) -> Number { Number { name, paths: [name] } }
+fn plain(name: Str) -> Number {
+  Number { name, routes: [Route { path: name, has_abs: true }] }
+}
 
 const record = Scope { numbers: ["a", "b", "box.low", "box.high"].map(plain), is_record: true }
 
@@ -89,7 +92,7 @@ fn is_within(found: [Finding], name: Str, value: Int) -> Bool {
     finding => finding.name != name or match finding.limit {
       :at_least(low) => value >= low
       :at_most(high) => value <= high
-      :unreadable => false
+      :unreadable | :own_abs => false
       :possible => true
     }
   )

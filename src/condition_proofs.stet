@@ -17,6 +17,7 @@ spec fn has_value(glyph: Glyph, term: Term, value: Int) -> Bool {
     :constant(known) => known is none or known == value
     :number(name) => glyph.numbers.get(name) == value
     :magnitude(name) => glyph.numbers.get(name) is some(number) and max(number, -number) == value
+    :own_abs(name) => glyph.numbers.has(name)
     :other => true
   }
 }

@@ -3,7 +3,7 @@
 must only panic explicitly
 
 import type_parts { End, Refused, Rule, Unmet }
-import ./condition { Finding, Limit, Number, Scope }
+import ./condition { Finding, Limit, Number, Route, Scope }
 import ./field { Field }
 
 // A `data` record meets this without saying so, if all of its parts do. One with private fields
@@ -24,7 +24,7 @@ pub trait Metrics: Owned reads, builds {
 pub data Declared {
   name: Text = "",
   // How a condition can reach it. Unlike its name, these may have a wrapper's `.value`.
-  paths: List<Text> = [""],
+  routes: List<Route> = [Route {}],
   low: Int?,
   high: Int?,
   // A Bool takes one bit, so no condition narrows it or stops the build.
@@ -35,6 +35,8 @@ pub data Declared {
   is_unclear: Bool = false,
   // The source of a condition that limits it by a constant that can't be read.
   unreadable_limit: Text? = none,
+  // The source of a condition that limits it by way of an `abs` that the designer declared.
+  own_abs: Text? = none,
   // The source of a condition that's about it alone, and so may be meant as its range.
   possible_range: Text? = none,
 }
@@ -64,6 +66,11 @@ fn doubt(number: Declared) -> Text? {
   if number.unreadable_limit is some(source) {
     advice = "Write that limit in digits, or take it out and give it {form}."
     return "{unclear} Its limit in `{source}` can't be read. {advice}"
+  }
+
+  if number.own_abs is some(source) {
+    advice = "If that's the absolute value, write `Int(x).abs()`. If it isn't, rename it."
+    return "{unclear} `{source}` calls an `abs` that isn't Stet's. {advice}"
   }
 
   if number.has_own_range { return none }
@@ -120,7 +127,7 @@ every record of Metrics is Metrics {
         numbers.push(Declared {
           ..number,
           name: path(part.name, part.index, number.name),
-          paths: number.paths.map(inner => path(part.name, part.index, inner)),
+          routes: routes_through(part.name, part.index, number.routes),
         })
       }
     }
@@ -151,7 +158,7 @@ every wrapper of Metrics is Metrics {
     var numbers = List<Declared>()
     for part<F> in Self { numbers.append(F.declared()) }
     if Self.facts.rules.is_empty() {
-      for edit number in numbers { number.paths = wrapped_paths(number.paths) }
+      for edit number in numbers { number.routes = wrapped(number.routes) }
       return numbers
     }
 
@@ -180,15 +187,23 @@ every wrapper of Metrics is Metrics {
 
 // What's inside a distinct type, a Box or a Frozen is its `.value`. That can often be left out, and
 // the compiler has refused any condition in which it can't.
-fn wrapped_paths(paths: [Text]) -> List<Text> {
-  paths.map(inner => path("value", 0, inner))
-    + paths.filter(inner => not condition.is_under(inner, "value"))
+fn wrapped(routes: [Route]) -> List<Route> {
+  direct = routes
+    .filter(route => not condition.is_under(route.path, "value"))
+    // An empty path now ends at the wrapper.
+    .map(route => Route { ..route, has_abs: route.has_abs and not route.path.is_empty() })
+
+  routes_through("value", 0, routes) + direct
+}
+
+fn routes_through(name: Str, index: Int, routes: [Route]) -> List<Route> {
+  routes.map(route => Route { ..route, path: path(name, index, route.path) })
 }
 
 // Applies what the rules say to the numbers that they're about, and returns whether any has a
 // range.
 fn narrow(edit numbers: [Declared], rules: [Rule], is_record: Bool) -> Bool {
-  named = numbers.map(number => Number { name: number.name, paths: number.paths })
+  named = numbers.map(number => Number { name: number.name, routes: number.routes })
   scope = Scope { numbers: named, is_record }
   var has_range = rules.any(rule => rule.range is not none)
   for rule in rules {
@@ -214,6 +229,7 @@ fn Declared.apply(edit self, limit: Limit, source: Str) {
     :at_least(low) => @low = max(low, @low else low)
     :at_most(high) => @high = min(high, @high else high)
     :unreadable => @unreadable_limit = source
+    :own_abs => @own_abs = source
     :possible => @possible_range = source
   }
 
@@ -265,10 +281,14 @@ fn does_not_fit() -> never {
   panic("a row is checked against its fields before it's built")
 }
 
+fn signed(low: Int?, high: Int?) -> Declared {
+  Declared { low, high, routes: [Route { has_abs: true }] }
+}
+
 Int is Metrics {
   // Unlike the smaller types, a bare Int isn't taken as a range, since nobody means to spend 64
   // bits on a metric.
-  fn declared() -> List<Declared> { [Declared { low: none, high: none }] }
+  fn declared() -> List<Declared> { [signed(none, none)] }
   fn put(self, edit row: List<Int>) { row.push(self) }
   fn build(row: [Int], edit at: Int) -> Int { next(row, edit at) }
 }
@@ -298,19 +318,19 @@ u32 is Metrics {
 }
 
 i8 is Metrics {
-  fn declared() -> List<Declared> { [Declared { low: i8.min_value(), high: i8.max_value() }] }
+  fn declared() -> List<Declared> { [signed(i8.min_value(), i8.max_value())] }
   fn put(self, edit row: List<Int>) { row.push(self) }
   fn build(row: [Int], edit at: Int) -> i8 { i8.of(next(row, edit at)) else does_not_fit() }
 }
 
 i16 is Metrics {
-  fn declared() -> List<Declared> { [Declared { low: i16.min_value(), high: i16.max_value() }] }
+  fn declared() -> List<Declared> { [signed(i16.min_value(), i16.max_value())] }
   fn put(self, edit row: List<Int>) { row.push(self) }
   fn build(row: [Int], edit at: Int) -> i16 { i16.of(next(row, edit at)) else does_not_fit() }
 }
 
 i32 is Metrics {
-  fn declared() -> List<Declared> { [Declared { low: i32.min_value(), high: i32.max_value() }] }
+  fn declared() -> List<Declared> { [signed(i32.min_value(), i32.max_value())] }
   fn put(self, edit row: List<Int>) { row.push(self) }
   fn build(row: [Int], edit at: Int) -> i32 { i32.of(next(row, edit at)) else does_not_fit() }
 }

@@ -93,6 +93,18 @@ test "a condition that can't be read as a range stops the build, with a form tha
       + "`is_near(advance)` can't be read as one. Give its range {form}"
 }
 
+fn Units.abs(self) -> Int { Int(self).abs() }
+
+data ByOwnAbs { bearing: Units } where bearing.abs() <= 100
+data ByIntAbs { bearing: Units } where Int(bearing).abs() <= 100
+
+test "a limit on a type's own `abs` stops the build, with a form that works" {
+  expect build_error<ByOwnAbs>()
+    == "The range of bearing isn't clear. `bearing.abs() <= 100` calls an `abs` that isn't Stet's. "
+      + "If that's the absolute value, write `Int(x).abs()`. If it isn't, rename it."
+  expect ranges<ByIntAbs>() == ["bearing -100 100"]
+}
+
 data Unchanged { span: Span, near: Near, step: u8, is_mark: Bool }
   where -5 <= span.low <= span.high <= 99,
     is_near(near) or near % 2 == 0,
