@@ -32,3 +32,7 @@ test "the brackets of type arguments aren't comparisons" {
   expect outline("a < f<List<Int>, 4>(b) < 9") == "a < f [ 'List '[ ''Int '] ', '4 ] ( 'b ) < 9"
   expect outline("f<List<Int>>() > a >> 1") == "f [ 'List '[ ''Int '] ] ( ) > a >> 1"
 }
+
+test "a string inside an interpolation is part of the one around it" {
+  expect of(`"{")"}" and a`).map(token => token.text) == [`"{")"}"`, "and", "a"]
+}
