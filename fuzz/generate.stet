@@ -109,6 +109,30 @@ fn Writer.part_about(edit self, which: Int) -> Part {
   if @rng.chance(0.7) { @range([which]) } else { @magnitude(which) }
 }
 
+// Returns text that would change the ranges if it were read as code.
+fn Writer.decoy(edit self) -> Text {
+  @pick(["(", ")", "]", " or ", " if ", " and $0 <= 0 and ", "'", "é..", "// "])
+}
+
+// Returns a string of any kind that fits on one line, with others inside it.
+// allow(may-not-terminate): each level has a smaller depth
+fn Writer.string(edit self, depth: Int) -> Text {
+  if depth == 0 or @rng.chance(0.3) {
+    return @pick([``` `#"\` ```, ``` ``#`#`` ```, ``` `#``{` ```]).trim().replace("#", @decoy())
+  }
+
+  inner = @pick(["#", `if true { # } else { "" }`, `'"'`, "'}'"]).replace("#", @string(depth - 1))
+  escape = @pick(["", `\"`, `\\`, `\{`, `\u{28}`, "`"])
+  "\"{@decoy()}{escape}\{{inner}\}{@decoy()}\""
+}
+
+// Returns a condition on both numbers that has a string.
+fn Writer.quotation(edit self) -> Text {
+  (mark, text) = if @rng.chance(0.5) { (`"""`, `#"# """#`) } else { ("`", "#`#") }
+  lines = [mark, "x{text.replace("#", @decoy())}", mark].join("\n      ")
+  "{if @rng.chance(0.2) { lines } else { @string(2) }}.size + $0 != $1"
+}
+
 // Returns any Bool that an `and` or an `or` can follow, from the grammar of a condition.
 // allow(may-not-terminate): each level has a smaller depth
 fn Writer.operand(edit self, depth: Int) -> Text {
@@ -149,10 +173,11 @@ fn Writer.tangle(edit self) -> Text {
 
 fn Writer.part(edit self) -> Part {
   which = @rng.below(2)
-  match @rng.below(5) {
+  match @rng.below(6) {
     0 => Part { source: @pick(other_conditions) }
     1 => Part { source: @tangle() }
-    2 => @range([which, 1 - which])
+    2 => Part { source: @quotation() }
+    3 => @range([which, 1 - which])
     else => @part_about(which)
   }
 }
