@@ -2,6 +2,8 @@
 
 must only panic explicitly
 
+import ./quotes
+
 // A path such as `@box.low.abs` is one token. `depth` counts the brackets and heads around a token,
 // and a bracket is outside itself.
 pub data Token { text: Text, depth: Int }
@@ -48,26 +50,25 @@ fn has_own_braces(tokens: [Token], depth: Int) -> Bool {
 }
 
 fn words_of(source: Str) -> List<Text> {
-  var words = List<Text>(), previous = Kind.other, quote: Char? = none, is_escaped = false
-
   // The spaces keep the ends of `0..advance` from being read as one path.
-  for c in source.replace("..", " .. ").chars {
-    kind = kind_of(c)
-    if quote is none and (kind != previous or kind == :other) { words.push("") }
-    edit word = words.last() else panic("the first character starts a word")
-    word.push_char(c)
-    previous = kind
-
-    if quote is none {
-      if c is '"' | '\'' | '`' { quote = c }
-    } else if quote == c and not is_escaped {
-      quote = none
-    }
-
-    is_escaped = c == '\\' and quote != '`' and not is_escaped
+  spaced = source.replace("..", " .. ")
+  var words = List<Text>(), end = 0
+  for at in 0..spaced.size {
+    if at < end { continue }
+    word = first_word(spaced.bytes[at..])
+    words.push(word.utf8_lossy())
+    end = at + word.size
   }
 
   words
+}
+
+fn first_word(code: [u8]) -> [u8] {
+  [first, ..] = code else return code
+  if first is '"' | '\'' | '`' { return quotes.first_literal(code) }
+  kind = kind_of(first)
+  if kind == :other { return code[..1] }
+  code[..code.find_where(c => kind_of(c) != kind) else code.size]
 }
 
 // Rewrites `f<4>` as `f[4]`, so that it isn't read as a chain. A comparison's `<` has spaces.
@@ -91,7 +92,7 @@ fn with_square_brackets(words: [Text]) -> List<Text> {
 // A run of characters of either of the first two kinds is one token.
 type Kind = path | comparison | other
 
-table kind_of(c: Char) -> Kind {
+table kind_of(c: u8) -> Kind {
   'a'..='z' or 'A'..='Z' or '0'..='9' or '_' or '.' or '@' => :path
   '<' or '>' or '=' or '!' => :comparison
   else                     => :other
