@@ -237,3 +237,9 @@ test "a limit that only looks like digits or a chain isn't misread" {
   expect_exact_or_stopped<NamedLikeDigits>()
   expect_exact_or_stopped<GenericCall>()
 }
+
+fn limit_for(b: Int) -> Int { b }
+
+data Labeled { a: Near, b: i8 } where a <= limit_for(b: 50)
+
+test "a label isn't taken for the field of that name" { expect_exact_or_stopped<Labeled>() }
