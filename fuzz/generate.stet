@@ -29,13 +29,30 @@ const records = [
   `Tagged<Int> { x: $0 } != Tagged<Int> { x: $1 }`,
 ]
 
+// Each of these is the constant ?, and uses a field's name # for something else.
+const namesakes = [
+  "total(#: ?)",
+  "total(#:?)",
+  "(Names \{ #: ? \}).#",
+  "(? + zero(:#))",
+  "(? + zero(name: :#))",
+  "(? + zero(Name.#))",
+  "(? + names.#)",
+]
+
 const preamble = `
   import /fuzz/check { check }
 
   data Blank {}
   data Spot { x: Int }
   data Tagged<T> { x: T }
+  data Names { a: Int = 0, b: Int = 0, box: Int = 0, it: Int = 0 }
+  type Name = a | b | box | it
 
+  fn total(a: Int = 0, b: Int = 0, box: Int = 0, it: Int = 0) -> Int { a + b + box + it }
+  fn zero(name: Name) -> Int { 0 * Int(name) }
+
+  const names = Names {}
   const steps = [0, 1]
   `
 
@@ -45,8 +62,12 @@ type Writer {
   center: Int = 0,
   // Whether the current type may give a constant by its name, and so may stop the build.
   may_name: Bool = false,
+  // The one form that those constants take, if any. Another could stop the build, and hide a slip.
+  namesake: Text? = none,
   // Whether it keeps to plain spellings and commas, for which the compiler gives the range itself.
   is_plain: Bool = false,
+  // Whether it has a string of several lines yet. A second would have to be indented further.
+  has_lines: Bool = false,
   // Stet has no shadowing, so each variable gets a new name.
   variable_count: Int = 0,
 }
@@ -56,6 +77,7 @@ fn Writer.pick(edit self, choices: [Str]) -> Text { choices[@rng.below(choices.s
 fn Writer.constant(edit self, value: Int) -> Text {
   sign = if value < 0 { "-" } else { "" }
   if @may_name and @rng.chance(0.3) {
+    if @namesake is some(form) { return form.replace("?", "{value}") }
     return @pick(["{sign}n{value.abs()}", "({value} * 1)", "{sign}0x{value.abs().hex(1)}"])
   }
 
@@ -130,7 +152,9 @@ fn Writer.string(edit self, depth: Int) -> Text {
 fn Writer.quotation(edit self) -> Text {
   (mark, text) = if @rng.chance(0.5) { (`"""`, `#"# """#`) } else { ("`", "#`#") }
   lines = [mark, "x{text.replace("#", @decoy())}", mark].join("\n      ")
-  "{if @rng.chance(0.2) { lines } else { @string(2) }}.size + $0 != $1"
+  if @has_lines or @rng.chance(0.8) { return "{@string(2)}.size + $0 != $1" }
+  @has_lines = true
+  "{lines}.size + $0 != $1"
 }
 
 // Returns any Bool that an `and` or an `or` can follow, from the grammar of a condition.
@@ -231,6 +255,13 @@ fn Writer.wrap(edit self, inner: Holder, edit declarations: Text) -> Holder {
 fn Writer.glyph_type(edit self, name: Str) -> (Text, Text) {
   @center = @rng.between(-4, 4)
   @may_name = @rng.chance(0.25)
+  @has_lines = false
+  @namesake = none
+  if not @may_name and @rng.chance(0.2) {
+    @may_name = true
+    @namesake = @pick(namesakes).replace("#", @pick(["a", "b", "box", "it"]))
+  }
+
   @is_plain = @rng.chance(0.3)
   own = List.filled_by(@rng.below(3), _ => @part_about(0))
   inner = List.filled_by(@rng.below(3), _ => @part())
