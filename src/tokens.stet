@@ -4,8 +4,8 @@ must only panic explicitly
 
 import ./quotes
 
-// A path such as `@box.low.abs` is one token. `depth` counts the brackets and heads around a token,
-// and a bracket is outside itself.
+// A path such as `@box.low.abs` is one token, and so is a label or a case with its colon. `depth`
+// counts the brackets and heads around a token, and a bracket is outside itself.
 pub data Token { text: Text, depth: Int }
 
 // An `and` in the head of an `if` isn't in brackets, but has to count as if it were. So a head
@@ -66,9 +66,10 @@ fn words_of(source: Str) -> List<Text> {
 fn first_word(code: [u8]) -> [u8] {
   [first, ..] = code else return code
   if first is '"' | '\'' | '`' { return quotes.first_literal(code) }
-  kind = kind_of(first)
+  kind = if first == ':' { Kind.path } else { kind_of(first) }
   if kind == :other { return code[..1] }
-  code[..code.find_where(c => kind_of(c) != kind) else code.size]
+  end = 1 + (code[1..].find_where(c => kind_of(c) != kind) else return code)
+  if kind == :path and code[end] == ':' { code[..=end] } else { code[..end] }
 }
 
 // Rewrites `f<4>` as `f[4]`, so that it isn't read as a chain. A comparison's `<` has spaces.

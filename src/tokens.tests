@@ -8,6 +8,10 @@ test "tokens don't depend on spaces" {
   expect outline("b is 0..a") == "b is 0 .. a"
 }
 
+test "a label or a case keeps its colon, so that it's no field's name" {
+  expect outline("f(a: b, c:d, e: :g)") == "f ( 'a: 'b ', 'c: 'd ', 'e: ':g )"
+}
+
 test "brackets and branches are deeper than what's around them" {
   expect outline("f([a], b) and c") == "f ( '[ ''a '] ', 'b ) and c"
   expect outline(`(if a and b { c }) and d`) == `( 'if ''a ''and ''b ''{ '''c ''} ) and d`
