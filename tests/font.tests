@@ -120,3 +120,18 @@ data Stepped { advance: u8, step: u8 } where advance / step < 9
 test "a division by 0 in a condition is a broken rule, and not a panic" {
   expect pack_rows<Stepped>([[1, 0]]) fails Refusals { all: [:broken_rule(0, "", _)] }
 }
+
+data Scaled { advance: u16, bearing: u16, em: u16 = 1000 } where advance + bearing <= em
+
+Scaled is glyphpack.Metrics {
+  may read, build
+  skip em
+}
+
+test "a glyph that needs a skipped field to meet its rule is refused" {
+  narrow = Scaled { advance: 900, bearing: 10, em: 2048 }
+  expect Font<Scaled>.open(pack([narrow]).bytes).glyph(0) == Scaled { ..narrow, em: 1000 }
+  expect pack([narrow, Scaled { ..narrow, advance: 1500 }]) fails Refusals {
+    all: [:broken_rule(1, "", "advance + bearing <= em")],
+  }
+}
