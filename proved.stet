@@ -80,6 +80,17 @@ pub proof fn packed_rows_open<G: Metrics>(rows: [List<Int>], pairs: [Pair], id: 
   }
 }
 
+// Records that were packed can be opened too, even if they don't come back as they were.
+pub proof fn packed_glyphs_open<G: Metrics>(glyphs: [G], pairs: [Pair]) {
+  claim if glyphpack.pack(glyphs, pairs) returns packed {
+    Font<G>.open(packed.bytes) returns font and font.glyph_count() == glyphs.size
+  }
+
+  if glyphpack.pack(glyphs, pairs) returns packed and Table.decode(packed.bytes) returns table {
+    table_has_glyphs<G>(table, metrics.to_rows(glyphs))
+  }
+}
+
 proof fn table_has_glyphs<G: Metrics>(table: Table, rows: [List<Int>]) {
   require table.has_rows(metrics.fields<G>, rows)
   require every row in rows { rules.broken_by<G>(row) is none }
@@ -187,4 +198,20 @@ pub fn read_sample(bytes: [u8], id: Int) -> Sample? {
 
 pub fn pack_sample_rows(rows: [List<Int>], pairs: [Pair]) -> glyphpack.Packed {
   glyphpack.pack_rows<Sample>(rows, pairs)
+}
+
+// This record's `room` isn't packed, so a glyph can meet its rule until it's read back.
+pub data Partial { advance: u16, bearing: u16, room: u16 = 1000 } where advance + bearing <= room
+
+pub Partial is Metrics {
+  may read, build
+  skip room
+}
+
+pub proof fn partial_glyphs_open(glyphs: [Partial], pairs: [Pair]) {
+  claim if glyphpack.pack(glyphs, pairs) returns packed {
+    Font<Partial>.open(packed.bytes) succeeds
+  }
+
+  packed_glyphs_open<Partial>(glyphs, pairs)
 }
