@@ -36,12 +36,15 @@ pub type Column = layout.Column
 // name such as "bounds.x_min".
 pub fn fields<G: Metrics>() -> List<Field> { metrics.fields<G> }
 
-// Packs a font. Two glyphs that no pair names have a kerning of 0.
+// Packs a font. Two glyphs that no pair names have a kerning of 0. A field that the type's line
+// skips is read back as its default, so a glyph is refused if it would then break a rule.
 pub fn pack<G: Metrics>(glyphs: [G], pairs: [Pair] = []) -> Packed fails Refusals {
   spec rows = metrics.to_rows(glyphs)
 
   claim succeeds
-    == ((every row in rows { fits(row, metrics.fields<G>) })
+    == ((every row in rows {
+      fits(row, metrics.fields<G>) and rules.broken_by<G>(row) is none
+    })
       and are_known(pairs, glyphs.size)
       and are_consistent(pairs))
 
@@ -50,11 +53,10 @@ pub fn pack<G: Metrics>(glyphs: [G], pairs: [Pair] = []) -> Packed fails Refusal
   }
 
   claim if fails Refusals { all } {
-    refusal.is_report(all, metrics.fields<G>, rows, pairs)
-      and every found in all { found is not :broken_rule(_, _, _) }
+    refusal.is_report(all, metrics.fields<G>, rows, pairs) and rules.are_reported<G>(all, rows)
   }
 
-  packing.pack(metrics.fields<G>, metrics.to_rows(glyphs), pairs, [])
+  pack_rows<G>(metrics.to_rows(glyphs), pairs)
 }
 
 // Packs a font whose metrics haven't been checked yet, such as those read from a file. Each glyph
