@@ -47,9 +47,11 @@ fn in_lines(code: [u8]) -> [u8]? {
 
 // A raw string ends at the next run of just as many backticks.
 fn in_backticks(code: [u8]) -> [u8] {
-  runs = code.chunks_by(c => c == '`')
-  for i, run in runs {
-    if i > 0 and run == runs[0] { return code.first_items(runs[..=i].sum(part => part.size)) }
+  count = code.skip(0, "`")
+  for at in count..code.size {
+    if code.get(at - 1) != '`' and code.skip(at, "`") - at == count {
+      return code.first_items(at + count)
+    }
   }
 
   code
