@@ -4,5 +4,5 @@
 set -eu
 seed=${1:-1}
 mkdir -p tmp
-stet run fuzz/generate.stet -- "$seed" "${2:-200}" > "tmp/types_$seed.stet"
+stet run fuzz/generate.stet -- "$seed" "${2:-400}" > "tmp/types_$seed.stet"
 stet run "tmp/types_$seed.stet"
