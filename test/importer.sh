@@ -52,3 +52,23 @@ sed 's/advance <= 1000/is_odd(advance)/' src/main.stet > changed
 mv changed src/main.stet
 if stet build > printed 2>&1; then exit 1; fi
 grep "The range of advance isn't clear" printed
+
+# So does a type that skips a field, whichever call is the only one that's given it.
+for call in \
+  'pack([Glyph { advance: 900, bearing: 10, em: 2048 }])' \
+  'pack_rows<Glyph>([[900, 10]])' \
+  'fields<Glyph>()' \
+  'Font<Glyph>.open("GMT1")'
+do
+  cat > src/main.stet <<END
+import fonts/glyphpack
+
+data Glyph { advance: u16, bearing: u16, em: u16 = 1000 } where advance + bearing <= em
+
+Glyph is glyphpack.Metrics { skip em }
+
+fn main() { _ = glyphpack.$call }
+END
+  if stet build > printed 2>&1; then echo "$call builds with a skipped field"; exit 1; fi
+  grep "em is skipped, and a skipped field wouldn't come back" printed
+done
