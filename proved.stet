@@ -159,13 +159,23 @@ pub proof fn a_row_comes_back(row: [Int]) {
   claim if metrics.from_row<Sample>(row) returns glyph { metrics.to_row(glyph) == row }
 }
 
-// Only its pairs can get a font of records refused.
+// A record has met its type's conditions already, so only its pairs can get a font refused. That can
+// only be proved for a particular type, so it isn't on `pack`, whose claims the laws need for any.
+fn pack_records<G: Metrics>(glyphs: [G], pairs: [Pair]) -> glyphpack.Packed {
+  claim succeeds == (kerning.are_known(pairs, glyphs.size) and kerning.are_consistent(pairs))
+  claim if fails glyphpack.Refusals { all } {
+    every found in all { found is not :broken_rule(_, _, _) }
+  }
+
+  prove every glyph in glyphs { fits(metrics.to_row(glyph), metrics.fields<G>) }
+
+  glyphpack.pack(glyphs, pairs)
+}
+
 pub fn pack_sample(glyphs: [Sample], pairs: [Pair]) -> glyphpack.Packed {
   claim succeeds == (kerning.are_known(pairs, glyphs.size) and kerning.are_consistent(pairs))
 
-  prove every glyph in glyphs { fits(metrics.to_row(glyph), metrics.fields<Sample>) }
-
-  glyphpack.pack(glyphs, pairs)
+  pack_records(glyphs, pairs)
 }
 
 // This is the whole trip, by the calls that a user makes.
@@ -214,4 +224,8 @@ pub proof fn partial_glyphs_open(glyphs: [Partial], pairs: [Pair]) {
   }
 
   packed_glyphs_open<Partial>(glyphs, pairs)
+}
+
+pub fn pack_partial(glyphs: [Partial], pairs: [Pair]) -> glyphpack.Packed {
+  pack_records(glyphs, pairs)
 }

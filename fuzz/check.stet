@@ -1,9 +1,11 @@
-// Checks one of the types that generate.stet declares. Each has two numbers.
+// Checks the types that generate.stet and records.stet declare.
 
 import /src/metrics { Metrics }
+import /src/refusal
 
 pub type Outcome = built | stopped
 
+// Each of generate.stet's types has two numbers.
 pub fn check<G: Metrics>(name: Str, expected: [(Int, Int)], may_stop: Bool) -> Outcome {
   fields = metrics.checked_fields<G>() catch refused {
     if may_stop and refused.message.contains("isn't clear") { return :stopped }
@@ -24,5 +26,23 @@ pub fn check<G: Metrics>(name: Str, expected: [(Int, Int)], may_stop: Bool) -> O
     }
   }
 
+  :built
+}
+
+// If a type builds, its glyphs are accepted and come back exactly. `skipped` has a word for each
+// field that's skipped, and only those may stop the build.
+pub fn check_value<G: Metrics + Equal>(name: Str, glyph: G, skipped: Str) -> Outcome {
+  fields = metrics.checked_fields<G>() catch refused {
+    if skipped.words().any(field => refused.message.starts_with("{field} is skipped")) {
+      return :stopped
+    }
+
+    panic("{name} stops the build: {refused.message}")
+  }
+
+  row = metrics.to_row(glyph)
+  if not refusal.of_row(0, row, fields).is_empty() { panic("a {name} is refused, as {row}") }
+  built = metrics.from_row<G>(row) catch broken { panic("a {name} is refused for {broken.rule}") }
+  if built != glyph { panic("a {name} comes back changed") }
   :built
 }
