@@ -36,8 +36,7 @@ pub type Column = layout.Column
 // name such as "bounds.x_min".
 pub fn fields<G: Metrics>() -> List<Field> { metrics.fields<G> }
 
-// Packs a font. Two glyphs that no pair names have a kerning of 0. A field that the type's line
-// skips is read back as its default, so a glyph is refused if it would then break a rule.
+// Packs a font. Two glyphs that no pair names have a kerning of 0.
 pub fn pack<G: Metrics>(glyphs: [G], pairs: [Pair] = []) -> Packed fails Refusals {
   spec rows = metrics.to_rows(glyphs)
 

@@ -80,7 +80,7 @@ pub proof fn packed_rows_open<G: Metrics>(rows: [List<Int>], pairs: [Pair], id: 
   }
 }
 
-// Records that were packed can be opened too, even if they don't come back as they were.
+// Records that were packed can be opened too.
 pub proof fn packed_glyphs_open<G: Metrics>(glyphs: [G], pairs: [Pair]) {
   claim if glyphpack.pack(glyphs, pairs) returns packed {
     Font<G>.open(packed.bytes) returns font and font.glyph_count() == glyphs.size
@@ -159,8 +159,8 @@ pub proof fn a_row_comes_back(row: [Int]) {
   claim if metrics.from_row<Sample>(row) returns glyph { metrics.to_row(glyph) == row }
 }
 
-// A record has met its type's conditions already, so only its pairs can get a font refused. That can
-// only be proved for a particular type, so it isn't on `pack`, whose claims the laws need for any.
+// A record has met its type's conditions already, so only its pairs can get a font refused. That
+// can only be proved for a particular type, so it isn't on `pack`, whose claims are for any type.
 fn pack_records<G: Metrics>(glyphs: [G], pairs: [Pair]) -> glyphpack.Packed {
   claim succeeds == (kerning.are_known(pairs, glyphs.size) and kerning.are_consistent(pairs))
   claim if fails glyphpack.Refusals { all } {
@@ -210,22 +210,17 @@ pub fn pack_sample_rows(rows: [List<Int>], pairs: [Pair]) -> glyphpack.Packed {
   glyphpack.pack_rows<Sample>(rows, pairs)
 }
 
-// This record's `room` isn't packed, so a glyph can meet its rule until it's read back.
-pub data Partial { advance: u16, bearing: u16, room: u16 = 1000 } where advance + bearing <= room
+// This record has a line, private fields, and a rule on a field that has a default.
+pub type Scaled { advance: u16, bearing: u16, room: u16 = 1000 } where advance + bearing <= room
 
-pub Partial is Metrics {
-  may read, build
-  skip room
+pub Scaled is Metrics { may read, build }
+
+pub proof fn scaled_glyphs_open(glyphs: [Scaled], pairs: [Pair]) {
+  claim if glyphpack.pack(glyphs, pairs) returns packed { Font<Scaled>.open(packed.bytes) succeeds }
+
+  packed_glyphs_open<Scaled>(glyphs, pairs)
 }
 
-pub proof fn partial_glyphs_open(glyphs: [Partial], pairs: [Pair]) {
-  claim if glyphpack.pack(glyphs, pairs) returns packed {
-    Font<Partial>.open(packed.bytes) succeeds
-  }
-
-  packed_glyphs_open<Partial>(glyphs, pairs)
-}
-
-pub fn pack_partial(glyphs: [Partial], pairs: [Pair]) -> glyphpack.Packed {
+pub fn pack_scaled(glyphs: [Scaled], pairs: [Pair]) -> glyphpack.Packed {
   pack_records(glyphs, pairs)
 }

@@ -9,7 +9,7 @@ import ./field { Field }
 // A `data` record meets this without saying so, if all of its parts do. One with private fields
 // needs a line such as `Glyph is glyphpack.Metrics { may read, build }`.
 pub trait Metrics: Owned reads, builds {
-  // One for each number in the type, in order.
+  // One for each number in the type, in order, and one for each field that's skipped.
   internal declared() -> List<Declared> uses nothing
 
   internal put(self, edit row: List<Int>) uses nothing
@@ -27,6 +27,8 @@ pub data Declared {
   routes: List<Route> = [Route {}],
   low: Int?,
   high: Int?,
+  // Whether its record's line skips it. Then it may be of any type, and it stops the build.
+  is_skipped: Bool = false,
   // A Bool takes one bit, so no condition narrows it or stops the build.
   is_bool: Bool = false,
   // Whether a condition gives it an end, as opposed to a type such as i16.
@@ -50,6 +52,13 @@ pub const fields<G: Metrics>: List<Field> = checked_fields<G>()
 
 pub fn checked_fields<G: Metrics>() -> List<Field> {
   numbers = G.declared()
+
+  // This comes first, since a limit that names a skipped field can't be read.
+  if numbers.first_where(number => number.is_skipped) is some(skipped) {
+    problem = "{skipped.name} is skipped, and a skipped field wouldn't come back."
+    fail Refused { message: "{problem} Stop skipping it, or keep it in a list beside the metrics." }
+  }
+
   found = numbers.map(number => field_from(number))
   if numbers.filter_map(number => doubt(number)) is [message, ..] and not allows_ends<G>(found) {
     fail Refused { message }
@@ -133,6 +142,10 @@ every record of Metrics is Metrics {
     }
 
     _ = narrow(edit numbers, Self.facts.rules, is_record: true)
+    for name in Self.facts.skipped {
+      numbers.push(Declared { name, low: none, high: none, is_skipped: true })
+    }
+
     numbers
   }
 

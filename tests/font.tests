@@ -1,6 +1,8 @@
 // These use the package as another program does.
 
+import codec
 import glyphpack { Font, Pair, Refusals, pack, pack_rows }
+import json { Json }
 
 type Coordinate = Int where -500 <= it <= 1500
 
@@ -16,6 +18,8 @@ data Small { advance: Id }
 const blank = Glyph { advance: 0, bearing: 0, bounds: Bounds { x_min: 0, x_max: 0 } }
 
 fn pair(left: Int, right: Int, value: Int) -> Pair { Pair { left, right, value } }
+
+fn row_width<G: glyphpack.Metrics>() -> Int { glyphpack.fields<G>().sum(field => field.width()) }
 
 fn messages(rows: [List<Int>], pairs: [Pair]) -> List<Text> {
   _ = pack_rows<Glyph>(rows, pairs) catch refusals {
@@ -123,15 +127,47 @@ test "a division by 0 in a condition is a broken rule, and not a panic" {
 
 data Scaled { advance: u16, bearing: u16, em: u16 = 1000 } where advance + bearing <= em
 
-Scaled is glyphpack.Metrics {
-  may read, build
-  skip em
+test "a field with a default is packed, and its own value is what meets the rule" {
+  wide = Scaled { advance: 1500, bearing: 10, em: 2048 }
+  expect row_width<Scaled>() == 48
+  expect Font<Scaled>.open(pack([wide]).bytes).glyph(0) == wide
+  expect pack_rows<Scaled>([[1500, 10, 1000]]) fails Refusals(refusals)
+    and "{refusals}" == `glyph 0: breaks the rule "advance + bearing <= em"`
 }
 
-test "a glyph that needs a skipped field to meet its rule is refused" {
-  narrow = Scaled { advance: 900, bearing: 10, em: 2048 }
-  expect Font<Scaled>.open(pack([narrow]).bytes).glyph(0) == Scaled { ..narrow, em: 1000 }
-  expect pack([narrow, Scaled { ..narrow, advance: 1500 }]) fails Refusals {
-    all: [:broken_rule(1, "", "advance + bearing <= em")],
-  }
+data Cached { advance: u16, cache: u8 = 0 }
+
+Cached is Json { skip cache }
+Cached is glyphpack.Metrics
+
+test "a field that's only skipped for JSON is packed" {
+  glyph = Cached { advance: 1500, cache: 7 }
+  expect row_width<Cached>() == 24
+  expect Font<Cached>.open(pack([glyph]).bytes).glyph(0) == glyph
+}
+
+type Private { advance: u16, em: u16 = 1000 } where advance <= em
+
+Private is glyphpack.Metrics { may read, build }
+
+test "private fields are packed" {
+  glyph = Private { advance: 1500, em: 2048 }
+  expect row_width<Private>() == 32
+  expect Font<Private>.open(pack([glyph]).bytes).glyph(0) == glyph
+}
+
+data Unnamed { advance: Int where 0 <= it <= 1000 }
+
+test "a table from a type that skipped its name opens as a record without one" {
+  // These were packed when such a type still built.
+  bytes = codec.from_hex(
+    "474d54310107616476616e636500e807029bc20e020a6c6566745f636c61737300010b72696768745f636c61737300"
+      + "01020c030a6c6566745f636c61737300000b72696768745f636c6173730101076b65726e696e67ba7fba7f01"
+  ) else never
+  expect bytes.size == 91
+  expect pack([Unnamed { advance: 667 }, Unnamed { advance: 944 }], [pair(0, 1, -70)]).bytes
+    == bytes
+
+  font = Font<Unnamed>.open(bytes)
+  expect font.glyph(1)?.advance == 944 and font.kerning(0, 1) == -70
 }
