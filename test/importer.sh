@@ -72,3 +72,36 @@ END
   if stet build > printed 2>&1; then echo "$call builds with a skipped field"; exit 1; fi
   grep "em is skipped, and a skipped field wouldn't come back" printed
 done
+
+# This is README.md's example of a condition that panics. The argument says what to try.
+cat > src/main.stet <<'END'
+import fonts/glyphpack { Font, pack_rows }
+
+data Glyph { advance: u16, step: u8 } where Int(advance).ceil_div(step) < 900
+data Unchecked { advance: u16, step: u8 }
+data Ranged { advance: u16, step: u8 where it >= 1 } where Int(advance).ceil_div(step) < 900
+data Tested { advance: u16, step: u8 } where step != 0 and Int(advance).ceil_div(step) < 900
+
+fn main() {
+  rows: List<List<Int>> = [[500, 0]]
+  for argument in Env.args() {
+    if argument == "pack" { _ = pack_rows<Glyph>(rows) }
+    if argument == "open" { _ = Font<Glyph>.open(pack_rows<Unchecked>(rows).bytes) }
+  }
+
+  _ = pack_rows<Ranged>(rows) catch refusals { Console.print("{refusals}") }
+  _ = pack_rows<Tested>(rows) catch refusals { Console.print("{refusals}") }
+}
+END
+
+stet build
+for call in pack open; do
+  if tmp/main "$call" > printed 2>&1; then exit 1; fi
+  grep "Int.ceil_div: require d > 0" printed
+done
+
+tmp/main > printed
+diff - printed <<'END'
+glyph 0: step is 0, outside 1 to 255
+glyph 0: breaks the rule "step != 0 and Int(advance).ceil_div(step) < 900"
+END
