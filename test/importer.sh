@@ -105,3 +105,22 @@ diff - printed <<'END'
 glyph 0: step is 0, outside 1 to 255
 glyph 0: breaks the rule "step != 0 and Int(advance).ceil_div(step) < 900"
 END
+
+# A record can only break its type's rule if that's a claim which isn't proved. It's refused then,
+# since its table wouldn't open.
+cat > src/main.stet <<'END'
+import fonts/glyphpack
+
+type Glyph { low: u8, high: u8 }
+  tested claim @low <= @high
+
+Glyph is glyphpack.Metrics { may read, build }
+
+fn main() {
+  _ = glyphpack.pack([Glyph { low: 2, high: 1 }]) catch refusals { Console.print("{refusals}") }
+}
+END
+
+stet build
+tmp/main > printed
+echo 'glyph 0: breaks the rule "@low <= @high"' | diff - printed
