@@ -1,15 +1,18 @@
 # Notes
 
 ## Open questions
-None.
+- Does "programs that call the package as they do today still build" cover one that lists every case of `Refusal`, or every field of `Layout`? The new refusals and `characters` have to go in those types, and Stet then asks such a `match` for an `else`, and such a pattern for a `..`. I took it to mean calls, which all still build, as does making a `Layout`. `Damaged` has no new cases, so a `match` on it still builds too.
 
 ## Rules that must always hold
 1. If my type builds, each field takes the fewest bits that hold every value in its declared range. That's the range from the conditions that README.md says are read, and any other condition saves no bits.
 2. If my type builds, each glyph that I pack comes back exactly as it was, with no exception.
-3. A value outside its declared range is refused with its field named. It's never clipped, and a font with nothing wrong is never refused. So records that my type allows, with pairs that name known glyphs and don't conflict, are always packed.
+3. A value outside its declared range is refused with its field named. It's never clipped, and a font with nothing wrong is never refused. So records that my type allows, with pairs and mappings that name known glyphs and don't conflict, are always packed, if each mapping is of a character and any fallback is a known glyph.
 4. Merging glyphs into classes never changes the kerning of any pair, including the pairs that I didn't list.
 5. Glyphs that kern alike share a class, and merging never makes the pair table longer.
 6. No bytes, however damaged, crash the reader or give it a value outside its field's range. A panic in a function that my condition calls isn't the package's to catch, and importers aren't asked for any access to catch it.
+7. Each character that I map gives exactly its glyph, and every other gives none.
+8. A line's positions and width are exactly the sums of the advances and kerning that I packed, never wrapped or clipped.
+9. No bytes that open make a character give a glyph which the font lacks, or crash the setting of a line.
 
 ## Other rules
 - A font with any refusal gets no table, since leaving out a glyph or a pair would change ids or kerning.
@@ -19,9 +22,15 @@ None.
 - A pair may be listed again with the same value. Listing it with another value, even 0, is refused, as is a pair that names a glyph which the font doesn't have.
 - A pair whose value is 0 is the same as no pair. The bytes don't depend on the order of the pairs, or on repeats.
 - A glyph has one class for the left of a pair and another for the right. Classes are numbered from 0, in the order of their first glyphs.
-- Refusals come in this order: values and rows that don't fit, broken conditions, unknown glyphs, and conflicts. Each kind goes by its glyph or its pair, and a conflict names the first pair that has the same glyphs. A glyph's other conditions are only tried once its values are in range, and only the first that it breaks is reported.
+- Refusals come in this order: values and rows that don't fit, broken conditions, pairs with unknown glyphs, pairs that conflict, mappings of numbers that aren't characters, mappings to unknown glyphs, mappings that conflict, and an unknown fallback. Each kind goes by its glyph, its pair or its mapping. A conflict names the first pair that has the same glyphs, or the first mapping that has the same code point. Every mapping gets every check, even if it isn't of a character. A glyph's other conditions are only tried once its values are in range, and only the first that it breaks is reported.
 - A field with just one possible value takes no bits, and a font may have no glyphs.
 - A limit that can't be read may stop the build even if the ranges happen to be right. A name that a condition binds with `is` counts as such a limit.
 - An operator that has no answer, as in `advance / step < 900` when `step` is 0, counts as a broken rule.
 - A Bool takes one bit, whatever the record says of it.
 - A table only opens as a record with the same names and ranges, in the same order, as the one that it was packed from.
+- A mapping may be repeated, and the bytes don't depend on the mappings' order, or on repeats.
+- A font with no mappings and no fallback has no map in its bytes or its layout. With only a fallback, `characters` has no rows.
+- A table that's cut short anywhere never opens, even just where its map would start.
+- A map is damaged if a run is empty, overlaps another, is out of order or covers a number that isn't a character, or if it or the fallback names a glyph which the font lacks. That's reported as a value out of range, in `code_point`, `length`, `glyph` or `fallback`. A map that only has more runs than it needs still opens.
+- A line with a character that can't be set fails for that, even if it's too wide before it gets there.
+- A line is only too wide if a position or its width doesn't fit an Int. A position plus an advance may be outside that, if kerning brings the next position back.
