@@ -35,6 +35,12 @@ pub fn runs_of(mappings: [Mapping], glyph_count: Size) -> List<Run> {
   runs
 }
 
+pub fn is_character(code_point: Int) -> Bool {
+  claim result == are_characters(code_point, code_point)
+
+  u32.of(code_point) is some(number) and Char.of(number) is not none
+}
+
 // Whether the run has at least one code point, and only has characters and known glyphs.
 pub spec fn Run.is_valid(self, glyph_count: Int) -> Bool {
   @length >= 1
@@ -52,6 +58,10 @@ pub spec fn are_valid(mappings: [Mapping], glyph_count: Int) -> Bool {
   (every mapping in mappings { are_characters(mapping.code_point, mapping.code_point) })
     and (every mapping in mappings { 0 <= mapping.glyph < glyph_count })
     and are_consistent(mappings)
+}
+
+pub spec fn is_fallback(fallback: Int?, glyph_count: Int) -> Bool {
+  if fallback is some(glyph) { 0 <= glyph < glyph_count } else { true }
 }
 
 pub spec fn are_consistent(mappings: [Mapping]) -> Bool {

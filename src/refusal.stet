@@ -1,14 +1,16 @@
-// Finds what's wrong with a font's glyphs and pairs, so that a designer sees it all at once.
+// Finds what's wrong with a font's glyphs, pairs and mappings, so that a designer sees it all at
+// once.
 
 must only panic explicitly
 
 part refusal_spec
 
 import ./block { fits }
+import ./characters { Mapping, are_characters }
 import ./field { Field }
 import ./kerning { Pair, are_consistent, are_known }
 
-// A glyph or a pair is given by its position in its list, from 0.
+// A glyph, a pair or a mapping is given by its position in its list, from 0.
 pub type Refusal =
   | out_of_range(glyph: Size, field: Field, value: Int)
   | wrong_size(glyph: Size, values: Size, fields: Size)
@@ -18,6 +20,11 @@ pub type Refusal =
   | unknown_glyph(pair: Size, glyph: Int)
   // The two pairs give the same glyphs different values.
   | conflict(pair: Size, earlier: Size)
+  | not_a_character(mapping: Size, code_point: Int)
+  | unknown_mapped_glyph(mapping: Size, glyph: Int)
+  // The two mappings give the same code point different glyphs.
+  | mapping_conflict(mapping: Size, earlier: Size)
+  | unknown_fallback(glyph: Int)
 
 Refusal is Shown {
   fn text(self) -> Text {
@@ -29,11 +36,16 @@ Refusal is Shown {
       :broken_rule(glyph, field, rule) => "glyph {glyph}: {field} breaks the rule \"{rule}\""
       :unknown_glyph(pair, glyph) => "pair {pair}: there's no glyph {glyph}"
       :conflict(pair, earlier) => "pair {pair}: pair {earlier} gives the same glyphs another value"
+      :not_a_character(mapping, code_point) => "mapping {mapping}: {code_point} isn't a character"
+      :unknown_mapped_glyph(mapping, glyph) => "mapping {mapping}: there's no glyph {glyph}"
+      :mapping_conflict(mapping, earlier) =>
+        "mapping {mapping}: mapping {earlier} gives the same character another glyph"
+      :unknown_fallback(glyph) => "fallback: there's no glyph {glyph}"
     }
   }
 }
 
-// Everything that's wrong with a font: its values, then its broken rules, and then its pairs.
+// Everything that's wrong with a font: its values, its broken rules, its pairs and then its map.
 pub data Refusals { all: List<Refusal> }
 
 Refusals is Shown {
@@ -138,6 +150,89 @@ fn conflicts(pairs: [Pair]) -> List<Refusal> {
 
     earlier = first.get_or_insert((pair.left, pair.right), i)
     if pairs[earlier].value != pair.value { refusals.push(:conflict(i, earlier)) }
+  }
+
+  refusals
+}
+
+pub fn of_map(mappings: [Mapping], fallback: Int?, glyph_count: Size) -> List<Refusal> {
+  claim result.is_empty()
+    == (characters.are_valid(mappings, glyph_count)
+      and characters.is_fallback(fallback, glyph_count))
+  claim names_each_map_fault(result, mappings, fallback, glyph_count) and are_in_order(result)
+  claim every refusal in result { is_true_of_map(refusal, mappings, fallback, glyph_count) }
+
+  var refusals = non_characters(mappings)
+  refusals.append(unknown_mapped_glyphs(mappings, glyph_count))
+  refusals.append(mapping_conflicts(mappings))
+  if fallback is some(glyph) and not (0 <= glyph < glyph_count) {
+    refusals.push(:unknown_fallback(glyph))
+  }
+
+  refusals
+}
+
+fn non_characters(mappings: [Mapping]) -> List<Refusal> {
+  claim names_each_non_character(result, mappings) and are_in_order(result)
+  claim every refusal in result { is_non_character(refusal, mappings) }
+
+  var refusals = List<Refusal>()
+  for i, mapping in mappings {
+    invariant every refusal in refusals { is_non_character(refusal, mappings[..i]) }
+
+    if not characters.is_character(mapping.code_point) {
+      refusals.push(:not_a_character(i, mapping.code_point))
+    }
+  }
+
+  refusals
+}
+
+fn unknown_mapped_glyphs(mappings: [Mapping], glyph_count: Size) -> List<Refusal> {
+  claim names_each_unknown_mapped(result, mappings, glyph_count) and are_in_order(result)
+  claim every refusal in result { is_unknown_mapped(refusal, mappings, glyph_count) }
+
+  var refusals = List<Refusal>()
+  for i, mapping in mappings {
+    invariant every refusal in refusals { is_unknown_mapped(refusal, mappings[..i], glyph_count) }
+
+    if not (0 <= mapping.glyph < glyph_count) {
+      refusals.push(:unknown_mapped_glyph(i, mapping.glyph))
+    }
+  }
+
+  refusals
+}
+
+fn mapping_conflicts(mappings: [Mapping]) -> List<Refusal> {
+  claim result.is_empty() == characters.are_consistent(mappings)
+  claim names_each_mapping_conflict(result, mappings) and are_in_order(result)
+  claim every refusal in result {
+    refusal is :mapping_conflict(at, earlier) and mapping_conflict(mappings, at, earlier)
+  }
+
+  var refusals = List<Refusal>(), first = Map<Int, Size>()
+  for i, mapping in mappings {
+    invariant every key, at in first { at < i and key == mappings[at].code_point }
+    invariant every j in 0..i { first.get(mappings[j].code_point) is some(at) and at <= j }
+    invariant not refusals.is_empty() or every j in 0..i {
+      first.get(mappings[j].code_point) is some(at) and mappings[at].glyph == mappings[j].glyph
+    }
+
+    invariant every refusal in refusals {
+      refusal is :mapping_conflict(at, earlier)
+        and at < i
+        and mapping_conflict(mappings, at, earlier)
+    }
+
+    invariant every at in 0..i {
+      every earlier in 0..at {
+        if mapping_conflict(mappings, at, earlier) { refusals.has(:mapping_conflict(at, earlier)) }
+      }
+    }
+
+    earlier = first.get_or_insert(mapping.code_point, i)
+    if mappings[earlier].glyph != mapping.glyph { refusals.push(:mapping_conflict(i, earlier)) }
   }
 
   refusals

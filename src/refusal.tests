@@ -34,3 +34,40 @@ test "a pair may be repeated, but not with another value" {
   expect pair_messages([(0, 1, 5), (1, 0, 6), (0, 1, 0)])
     == ["pair 2: pair 0 gives the same glyphs another value"]
 }
+
+fn map_messages(mappings: [(Int, Int)], fallback: Int? = none) -> List<Text> {
+  of_map(mappings.map(((code_point, glyph)) => Mapping { code_point, glyph }), fallback, 2)
+    .map(refusal => "{refusal}")
+}
+
+test "a mapping has to be of a character" {
+  expect map_messages([(0, 0), (55_295, 0), (57_344, 0), (1_114_111, 0)]) == []
+
+  number = each(Int.min_value(), -1, 55_296, 57_343, 1_114_112, (1 << 32) + 65, Int.max_value())
+  expect map_messages([(number, 0)]) == ["mapping 0: {number} isn't a character"]
+}
+
+test "a mapping and the fallback have to name glyphs that the font has" {
+  expect map_messages([(65, 0), (66, 1)], each(0, 1)) == []
+
+  glyph = each(-1, 2)
+  expect map_messages([(65, 0), (66, glyph)], glyph)
+    == ["mapping 1: there's no glyph {glyph}", "fallback: there's no glyph {glyph}"]
+}
+
+test "a mapping may be repeated, but not with another glyph than the first" {
+  expect map_messages([(65, 1), (66, 1), (65, 1)]) == []
+  expect map_messages([(65, 1), (65, 0), (65, 0), (65, 1)]) == [
+    "mapping 1: mapping 0 gives the same character another glyph",
+    "mapping 2: mapping 0 gives the same character another glyph",
+  ]
+}
+
+test "every mapping gets every check" {
+  expect map_messages([(-1, 0), (-1, 7)]) == [
+    "mapping 0: -1 isn't a character",
+    "mapping 1: -1 isn't a character",
+    "mapping 1: there's no glyph 7",
+    "mapping 1: mapping 0 gives the same character another glyph",
+  ]
+}

@@ -22,13 +22,17 @@ pub spec fn are_in_order(refusals: [Refusal]) -> Bool {
   }
 }
 
-// Refusals go by their kind, and then by their glyph or pair.
+// Refusals go by their kind, and then by their glyph, pair or mapping.
 pub spec fn place(refusal: Refusal) -> (Int, Int) {
   match refusal {
     :out_of_range(glyph, _, _) | :wrong_size(glyph, _, _) => (0, glyph)
     :broken_rule(glyph, _, _) => (1, glyph)
     :unknown_glyph(pair, _) => (2, pair)
     :conflict(pair, _) => (3, pair)
+    :not_a_character(mapping, _) => (4, mapping)
+    :unknown_mapped_glyph(mapping, _) => (5, mapping)
+    :mapping_conflict(mapping, _) => (6, mapping)
+    :unknown_fallback(_) => (7, 0)
   }
 }
 
@@ -95,6 +99,82 @@ pub spec fn names_each_conflict(refusals: [Refusal], pairs: [Pair]) -> Bool {
   every at in 0..pairs.size {
     every earlier in 0..at {
       if conflict(pairs, at, earlier) { refusals.has(:conflict(at, earlier)) }
+    }
+  }
+}
+
+pub spec fn is_true_of_map(
+  refusal: Refusal,
+  mappings: [Mapping],
+  fallback: Int?,
+  glyph_count: Int,
+) -> Bool {
+  is_non_character(refusal, mappings)
+    or is_unknown_mapped(refusal, mappings, glyph_count)
+    or (refusal is :mapping_conflict(at, earlier) and mapping_conflict(mappings, at, earlier))
+    or (refusal is :unknown_fallback(glyph)
+      and fallback == glyph
+      and (glyph < 0 or glyph >= glyph_count))
+}
+
+spec fn is_non_character(refusal: Refusal, mappings: [Mapping]) -> Bool {
+  refusal is :not_a_character(at, code_point)
+    and at < mappings.size
+    and code_point == mappings[at].code_point
+    and not are_characters(code_point, code_point)
+}
+
+spec fn is_unknown_mapped(refusal: Refusal, mappings: [Mapping], glyph_count: Int) -> Bool {
+  refusal is :unknown_mapped_glyph(at, glyph)
+    and at < mappings.size
+    and glyph == mappings[at].glyph
+    and (glyph < 0 or glyph >= glyph_count)
+}
+
+// Whether `earlier` is the first mapping that has the code point of `at`, and gives it another
+// glyph.
+spec fn mapping_conflict(mappings: [Mapping], at: Int, earlier: Int) -> Bool {
+  0 <= earlier < at < mappings.size
+    and mappings[earlier].code_point == mappings[at].code_point
+    and mappings[earlier].glyph != mappings[at].glyph
+    and every i in 0..earlier { mappings[i].code_point != mappings[at].code_point }
+}
+
+pub spec fn names_each_map_fault(
+  refusals: [Refusal],
+  mappings: [Mapping],
+  fallback: Int?,
+  glyph_count: Int,
+) -> Bool {
+  names_each_non_character(refusals, mappings)
+    and names_each_unknown_mapped(refusals, mappings, glyph_count)
+    and names_each_mapping_conflict(refusals, mappings)
+    and if fallback is some(glyph) {
+      0 <= glyph < glyph_count or refusals.has(:unknown_fallback(glyph))
+    }
+}
+
+spec fn names_each_non_character(refusals: [Refusal], mappings: [Mapping]) -> Bool {
+  every at, mapping in mappings {
+    are_characters(mapping.code_point, mapping.code_point)
+      or refusals.has(:not_a_character(at, mapping.code_point))
+  }
+}
+
+spec fn names_each_unknown_mapped(
+  refusals: [Refusal],
+  mappings: [Mapping],
+  glyph_count: Int,
+) -> Bool {
+  every at, mapping in mappings {
+    0 <= mapping.glyph < glyph_count or refusals.has(:unknown_mapped_glyph(at, mapping.glyph))
+  }
+}
+
+spec fn names_each_mapping_conflict(refusals: [Refusal], mappings: [Mapping]) -> Bool {
+  every at in 0..mappings.size {
+    every earlier in 0..at {
+      if mapping_conflict(mappings, at, earlier) { refusals.has(:mapping_conflict(at, earlier)) }
     }
   }
 }
