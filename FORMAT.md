@@ -1,5 +1,5 @@
 # The table's format
-A table is the four bytes `GMT1`, then three blocks, and nothing more.
+A table is the four bytes `GMT1`, then three blocks, and nothing more. If the font has any mappings or a fallback, it starts with `GMT2` instead, and [a map](#the-map) follows those blocks.
 
 | Block | Its rows | Its fields |
 |-|-|-|
@@ -11,8 +11,15 @@ To kern two glyphs, take the first one's `left_class` and the second one's `righ
 
 The pairs are a sorted list and not a matrix of classes, since a matrix can be far larger than the pairs that it came from.
 
+## The map
+A map is a fourth block, `characters`, and then one count, which ends the table. The count is 0 if there's no fallback, and is otherwise the fallback's glyph id plus 1.
+
+The block has a row for each run, with the fields `code_point`, `length` and `glyph`. A run gives `length` consecutive code points, from `code_point`, consecutive glyphs, from `glyph`. The runs are sorted by `code_point` and don't overlap. Each has a `length` of at least 1, only covers characters (0 to 55295 and 57344 to 1114111), and only names glyphs that the font has. With only a fallback, the block has no rows.
+
+To find the glyph of the character `c`, do a binary search for the run where `code_point <= c < code_point + length`. The glyph is `glyph + (c - code_point)`. If there's no such run, the character isn't mapped.
+
 ## A block
-A block is a list of rows that all have the same fields. Below, a *count* is an unsigned LEB128 number, and a *bound* is a signed one.
+A block is a list of rows that all have the same fields. A *count* is an unsigned LEB128 number, and a *bound* is a signed one.
 
 | What | Written as |
 |-|-|

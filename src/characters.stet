@@ -38,7 +38,25 @@ pub fn runs_of(mappings: [Mapping], glyph_count: Size) -> List<Run> {
 pub fn is_character(code_point: Int) -> Bool {
   claim result == are_characters(code_point, code_point)
 
-  u32.of(code_point) is some(number) and Char.of(number) is not none
+  count_from(code_point) > 0
+}
+
+// Returns how many consecutive numbers are characters, starting with this one.
+pub fn count_from(first: Int) -> Size {
+  claim every last: Int {
+    if first <= last { (last < first + result) == are_characters(first, last) }
+  }
+
+  match first {
+    0..=0xd7ff => 0xd800 - first
+    0xe000..=0x10_ffff => 0x11_0000 - first
+    else => 0
+  }
+}
+
+// The glyph that a list of mappings gives a code point.
+pub spec fn glyph_in(mappings: [Mapping], code_point: Int) -> Int? {
+  mappings[try mappings.find_where(mapping => mapping.code_point == code_point)].glyph
 }
 
 // Whether the run has at least one code point, and only has characters and known glyphs.

@@ -7,7 +7,8 @@ pub type Damaged =
   | truncated(Size)
   // The header has an impossible number, name or range at this offset.
   | bad_header(Size)
-  // A stored value is above the range of the field with this name.
+  // A stored value is above the range of the field with this name. In the map, it may instead be
+  // one that can't stand there, such as a `code_point` that isn't past the run before it.
   | out_of_range(Text)
   // A block has the wrong number of fields or rows for its place in the table.
   | wrong_shape

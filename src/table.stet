@@ -2,10 +2,12 @@
 
 must only panic explicitly
 
-part table_bytes, table_size
+part table_bytes, table_map, table_size
 
 import cursor
+import leb128
 import ./block { Block, fits }
+import ./characters { Mapping, glyph_in }
 import ./damage { Damaged }
 import ./field { Field }
 import ./kerning { Pair, are_consistent, are_known, kerning_in }
@@ -19,15 +21,27 @@ pub type Table {
   pub readonly metrics: Block,
   pub readonly classes: Block,
   pub readonly pairs: Block,
+  // This is none if the font has no mappings and no fallback.
+  pub readonly map: CharacterMap?,
 }
   claim have_shape(@metrics, @classes, @pairs)
   claim is_ascending(@pairs)
+  claim if @map is some(map) { map.is_valid(@metrics.row_count) }
 
-pub fn Table.pack(fields: [Field], rows: [List<Int>], pairs: [Pair]) -> Table {
+pub fn Table.pack(
+  fields: [Field],
+  rows: [List<Int>],
+  pairs: [Pair],
+  mappings: [Mapping] = [],
+  fallback: Int? = none,
+) -> Table {
   proved require every row in rows { fits(row, fields) }
   proved require are_known(pairs, rows.size) and are_consistent(pairs)
+  proved require characters.are_valid(mappings, rows.size)
+  proved require characters.is_fallback(fallback, rows.size)
 
   claim result.has_rows(fields, rows) and result.has_kerning(pairs) and result.is_merged(pairs)
+  claim result.has_map(mappings, fallback)
   claim result.is_compact() and result.is_standard()
 
   merged = kerning.merge(rows.size, pairs)
@@ -35,6 +49,7 @@ pub fn Table.pack(fields: [Field], rows: [List<Int>], pairs: [Pair]) -> Table {
     metrics: Block.pack(copy fields, rows),
     classes: pack_classes(merged.left, merged.right),
     pairs: pack_pairs(merged.pairs),
+    map: pack_map(mappings, fallback, rows.size),
   }
 }
 
@@ -101,7 +116,8 @@ fn pack_pairs(pairs: [Pair]) -> Block {
   block
 }
 
-// Nobody declares a range for classes or kerning, so theirs is the smallest that holds the column.
+// Nobody declares a range for classes, kerning or runs, so theirs is the smallest that holds the
+// column.
 fn tightest(name: Str, rows: [List<Int>], column: Size) -> Field {
   proved require every row in rows { column < row.size }
 
@@ -215,6 +231,7 @@ pub spec fn Table.is_standard(self) -> Bool {
     and @metrics.ends_in_zeros()
     and @classes.ends_in_zeros()
     and @pairs.ends_in_zeros()
+    and if @map is some(map) { map.is_standard() }
 }
 
 pub spec fn Table.stored_kerning(self, left: Int, right: Int) -> Int {

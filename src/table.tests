@@ -96,3 +96,83 @@ test "a font with no kerning spends no bits on it" {
   table = table_of(List.filled(each(0, 1, 9), 600), [])
   expect table.classes.bits.is_empty() and table.pairs.row_count == 0
 }
+
+fn mapped_table(mappings: [(Int, Int)], fallback: Int?) -> Table {
+  given = mappings.map(((code_point, glyph)) => Mapping { code_point, glyph })
+  Table.pack([advance], [[600], [1], [0]], [], given, fallback)
+}
+
+test "a map's bytes, worked by hand" {
+  plain = mapped_table([], none).encode()
+  header = concat([[3, 10], "code_point", [32, 35, 6], "length", [1, 2, 5], "glyph", [0, 1]])
+
+  // The runs are (32, 2, 1) and (35, 1, 0).
+  runs = concat([header, [2], [0b0_0_11_1_1_00]])
+  mappings = [(32, 1), (33, 2), (35, 0)]
+  expect mapped_table(mappings, none).encode() == concat(["GMT2", plain[4..], runs, [0]])
+  expect mapped_table(mappings, 2).encode() == concat(["GMT2", plain[4..], runs, [3]])
+
+  table = Table.decode(concat(["GMT2", plain[4..], runs, [3]]))
+  expect "\u{1f} !\"#$".char_list().map(character => table.glyph_id(character))
+    == [none, 1, 2, none, 0, none]
+  expect table.fallback() == 2
+}
+
+test "a table with a map isn't read if it's cut short, has more after it or has the other mark" {
+  bytes = mapped_table([(65, 1)], each(none, some(0))).encode()
+  for size in 4..bytes.size { expect Table.decode(bytes[..size]) fails :truncated(_) }
+  expect Table.decode(concat([bytes, [0]])) fails :trailing_bytes(bytes.size)
+  expect Table.decode(concat(["GMT1", bytes[4..]])) fails :trailing_bytes(_)
+  expect Table.decode(concat(["GMT2", sample_bytes()[4..]])) fails :truncated(_)
+}
+
+// Returns a table of three glyphs, with any rows as its runs and any count as its fallback.
+fn forged_map(rows: [List<Int>], fallback_count: u8 = 0, field_count: Size = 3) -> List<u8> {
+  var bytes = concat(["GMT2", sample_bytes()[4..]])
+  any_int = Field { name: "", low: Int.min_value(), high: Int.max_value() }
+  Block.pack(List.filled(field_count, any_int), rows).write(edit bytes)
+  bytes + [fallback_count]
+}
+
+test "runs that overlap, are out of order or cover what isn't a character are refused" {
+  expect Table.decode(forged_map([[0, 2, 0], [2, 1, 2], [55_293, 3, 0], [57_344, 1, 0]])) succeeds
+  expect Table.decode(forged_map([[1_114_109, 3, 0]])) succeeds
+
+  faults: List<List<List<Int>>> = [
+    [[65, 2, 0], [66, 1, 1]],
+    [[65, 1, 0], [65, 1, 0]],
+    [[66, 1, 0], [65, 1, 0]],
+    [[-1, 2, 0]],
+    [[55_294, 3, 0]],
+    [[55_295, 2050, 0]],
+    [[57_343, 2, 0]],
+    [[1_114_110, 3, 0]],
+    [[Int.max_value(), 2, 0]],
+    [[Int.min_value(), 1, 0]],
+    [[65, Int.max_value(), 0]],
+  ]
+
+  for rows in faults {
+    expect Table.decode(forged_map(rows)) fails :out_of_range("code_point")
+  }
+}
+
+test "so are empty runs, unknown glyphs and a map with other columns" {
+  for length in [0, -1, Int.min_value()] {
+    expect Table.decode(forged_map([[65, length, 0]])) fails :out_of_range("length")
+  }
+
+  for glyph in [-1, 2, Int.min_value(), Int.max_value()] {
+    expect Table.decode(forged_map([[65, 2, glyph]])) fails :out_of_range("glyph")
+  }
+
+  expect Table.decode(forged_map([], fallback_count: 3)).fallback() == 2
+  expect Table.decode(forged_map([], fallback_count: 4)) fails :out_of_range("fallback")
+  expect Table.decode(forged_map([], field_count: each(2, 4))) fails :wrong_shape
+}
+
+test "a map that says it has 2^56 runs of no bits is refused at once" {
+  count: List<u8> = [0x80, 0x80, 0x80, 0x80, 0x80, 0x80, 0x80, 0x80, 1]
+  bytes = concat(["GMT2", sample_bytes()[4..], [3, 0, 9, 9, 0, 1, 1, 0, 0, 0], count, [0]])
+  expect Table.decode(bytes) fails :out_of_range("code_point")
+}
