@@ -9,6 +9,7 @@ must be proved
 must only panic explicitly
 
 import ./src/block { fits }
+import ./src/characters
 import ./src/damage
 import ./src/field
 import ./src/kerning { are_consistent, are_known }
@@ -24,6 +25,7 @@ pub trait Metrics = metrics.Metrics
 pub type Field = field.Field
 pub type Width = field.Width
 pub type Pair = kerning.Pair
+pub type Mapping = characters.Mapping
 pub type Refusal = refusal.Refusal
 pub type Refusals = refusal.Refusals
 pub type Damaged = damage.Damaged
@@ -36,8 +38,14 @@ pub type Column = layout.Column
 // name such as "bounds.x_min".
 pub fn fields<G: Metrics>() -> List<Field> { metrics.fields<G> }
 
-// Packs a font. Two glyphs that no pair names have a kerning of 0.
-pub fn pack<G: Metrics>(glyphs: [G], pairs: [Pair] = []) -> Packed fails Refusals {
+// Packs a font. Two glyphs that no pair names have a kerning of 0. The fallback is the glyph that
+// a line has in place of a character with no mapping.
+pub fn pack<G: Metrics>(
+  glyphs: [G],
+  pairs: [Pair] = [],
+  mappings: [Mapping] = [],
+  fallback: Int? = none,
+) -> Packed fails Refusals {
   spec rows = metrics.to_rows(glyphs)
 
   claim succeeds
@@ -45,38 +53,49 @@ pub fn pack<G: Metrics>(glyphs: [G], pairs: [Pair] = []) -> Packed fails Refusal
       fits(row, metrics.fields<G>) and rules.broken_by<G>(row) is none
     })
       and are_known(pairs, glyphs.size)
-      and are_consistent(pairs))
+      and are_consistent(pairs)
+      and characters.are_valid(mappings, glyphs.size)
+      and characters.is_fallback(fallback, glyphs.size))
 
   claim if succeeds {
-    packing.is_packing_of(result, metrics.fields<G>, rows, pairs)
+    packing.is_packing_of(result, metrics.fields<G>, rows, pairs, mappings, fallback)
   }
 
   claim if fails Refusals { all } {
-    refusal.is_report(all, metrics.fields<G>, rows, pairs) and rules.are_reported<G>(all, rows)
+    refusal.is_report(all, metrics.fields<G>, rows, pairs, mappings, fallback)
+      and rules.are_reported<G>(all, rows)
   }
 
-  pack_rows<G>(metrics.to_rows(glyphs), pairs)
+  pack_rows<G>(metrics.to_rows(glyphs), pairs, mappings, fallback)
 }
 
 // Packs a font whose metrics haven't been checked yet, such as those read from a file. Each glyph
 // is a row, with a number for each of `fields<G>()`.
-pub fn pack_rows<G: Metrics>(rows: [List<Int>], pairs: [Pair] = []) -> Packed fails Refusals {
+pub fn pack_rows<G: Metrics>(
+  rows: [List<Int>],
+  pairs: [Pair] = [],
+  mappings: [Mapping] = [],
+  fallback: Int? = none,
+) -> Packed fails Refusals {
   claim succeeds
     == ((every row in rows {
       fits(row, metrics.fields<G>) and rules.broken_by<G>(row) is none
     })
       and are_known(pairs, rows.size)
-      and are_consistent(pairs))
+      and are_consistent(pairs)
+      and characters.are_valid(mappings, rows.size)
+      and characters.is_fallback(fallback, rows.size))
 
   claim if succeeds {
-    packing.is_packing_of(result, metrics.fields<G>, rows, pairs)
+    packing.is_packing_of(result, metrics.fields<G>, rows, pairs, mappings, fallback)
   }
 
   claim if fails Refusals { all } {
-    refusal.is_report(all, metrics.fields<G>, rows, pairs) and rules.are_reported<G>(all, rows)
+    refusal.is_report(all, metrics.fields<G>, rows, pairs, mappings, fallback)
+      and rules.are_reported<G>(all, rows)
   }
 
-  packing.pack(metrics.fields<G>, rows, pairs, rules.refusals<G>(rows))
+  packing.pack(metrics.fields<G>, rows, pairs, mappings, fallback, rules.refusals<G>(rows))
 }
 
 // A table that's open for a renderer to read. It stays packed.
@@ -123,4 +142,14 @@ pub fn Font.kerning(self, left: Int, right: Int) -> Int? {
   claim if result is some(value) { value == @table.stored_kerning(left, right) }
 
   @table.kerning(left, right)
+}
+
+// Returns none if the character isn't mapped, even if the font has a fallback.
+pub fn Font.glyph_id(self, character: Char) -> Int? {
+  claim never panics
+  claim terminates
+  claim result == @table.stored_glyph(Int(character))
+  claim if result is some(id) { 0 <= id < @glyph_count() }
+
+  @table.glyph_id(character)
 }

@@ -3,6 +3,7 @@
 
 import ./glyphpack { Font, Metrics }
 import ./src/block { fits }
+import ./src/characters { Mapping }
 import ./src/field { Field }
 import ./src/kerning { Pair }
 import ./src/metrics
@@ -11,34 +12,55 @@ import ./src/rules
 import ./src/table { Table }
 
 // Whatever its fields, a font that's packed can be decoded, to a table with all that it was given.
-pub proof fn decoding_undoes_packing(fields: [Field], rows: [List<Int>], pairs: [Pair]) {
-  claim if packing.pack(fields, rows, pairs, []) returns packed {
+pub proof fn decoding_undoes_packing(
+  fields: [Field],
+  rows: [List<Int>],
+  pairs: [Pair],
+  mappings: [Mapping],
+  fallback: Int?,
+) {
+  claim if packing.pack(fields, rows, pairs, mappings, fallback, []) returns packed {
     Table.decode(packed.bytes) returns table
       and table.has_rows(fields, rows)
       and table.has_kerning(pairs)
+      and table.has_map(mappings, fallback)
       and table.is_merged(pairs)
       and table.is_compact()
   }
 }
 
 // Each row comes back exactly.
-pub proof fn rows_come_back(fields: [Field], rows: [List<Int>], pairs: [Pair], glyph: Int) {
-  claim if packing.pack(fields, rows, pairs, []) returns packed {
+pub proof fn rows_come_back(
+  fields: [Field],
+  rows: [List<Int>],
+  pairs: [Pair],
+  mappings: [Mapping],
+  fallback: Int?,
+  glyph: Int,
+) {
+  claim if packing.pack(fields, rows, pairs, mappings, fallback, []) returns packed {
     Table.decode(packed.bytes).metrics.fields == fields
       and Table.decode(packed.bytes).row(glyph) == rows.get(glyph)
   }
 }
 
 // A pair that was listed has its value, whatever classes its glyphs were merged into.
-pub proof fn kerning_is_kept(fields: [Field], rows: [List<Int>], pairs: [Pair], pair: Pair) {
+pub proof fn kerning_is_kept(
+  fields: [Field],
+  rows: [List<Int>],
+  pairs: [Pair],
+  mappings: [Mapping],
+  fallback: Int?,
+  pair: Pair,
+) {
   require pairs.has(pair)
 
-  claim if packing.pack(fields, rows, pairs, []) returns packed {
+  claim if packing.pack(fields, rows, pairs, mappings, fallback, []) returns packed {
     Table.decode(packed.bytes).kerning(pair.left, pair.right) == pair.value
   }
 
   // With this, the proof is quick.
-  decoding_undoes_packing(fields, rows, pairs)
+  decoding_undoes_packing(fields, rows, pairs, mappings, fallback)
 }
 
 // Two glyphs that no pair names never pick up the kerning of others.
@@ -46,25 +68,33 @@ pub proof fn no_kerning_appears(
   fields: [Field],
   rows: [List<Int>],
   pairs: [Pair],
+  mappings: [Mapping],
+  fallback: Int?,
   left: Size,
   right: Size,
 ) {
   require left < rows.size, right < rows.size
   require every pair in pairs { pair.left != left or pair.right != right }
 
-  claim if packing.pack(fields, rows, pairs, []) returns packed {
+  claim if packing.pack(fields, rows, pairs, mappings, fallback, []) returns packed {
     Table.decode(packed.bytes).kerning(left, right) == 0
   }
 
   // With this, the proof is quick.
-  decoding_undoes_packing(fields, rows, pairs)
+  decoding_undoes_packing(fields, rows, pairs, mappings, fallback)
 }
 
 // The laws below are about what users call, for any glyph type.
 
 // Rows that were packed can be opened, and each gives the record that's built from its numbers.
-pub proof fn packed_rows_open<G: Metrics>(rows: [List<Int>], pairs: [Pair], id: Size) {
-  claim if glyphpack.pack_rows<G>(rows, pairs) returns packed {
+pub proof fn packed_rows_open<G: Metrics>(
+  rows: [List<Int>],
+  pairs: [Pair],
+  mappings: [Mapping],
+  fallback: Int?,
+  id: Size,
+) {
+  claim if glyphpack.pack_rows<G>(rows, pairs, mappings, fallback) returns packed {
     Font<G>.open(packed.bytes) returns font
       and font.glyph_count() == rows.size
       and if id < rows.size and font.glyph(id) returns found {
@@ -74,19 +104,25 @@ pub proof fn packed_rows_open<G: Metrics>(rows: [List<Int>], pairs: [Pair], id: 
       }
   }
 
-  if glyphpack.pack_rows<G>(rows, pairs) returns packed
+  if glyphpack.pack_rows<G>(rows, pairs, mappings, fallback) returns packed
       and Table.decode(packed.bytes) returns table {
     table_has_glyphs<G>(table, rows)
   }
 }
 
 // Records that were packed can be opened too.
-pub proof fn packed_glyphs_open<G: Metrics>(glyphs: [G], pairs: [Pair]) {
-  claim if glyphpack.pack(glyphs, pairs) returns packed {
+pub proof fn packed_glyphs_open<G: Metrics>(
+  glyphs: [G],
+  pairs: [Pair],
+  mappings: [Mapping],
+  fallback: Int?,
+) {
+  claim if glyphpack.pack(glyphs, pairs, mappings, fallback) returns packed {
     Font<G>.open(packed.bytes) returns font and font.glyph_count() == glyphs.size
   }
 
-  if glyphpack.pack(glyphs, pairs) returns packed and Table.decode(packed.bytes) returns table {
+  if glyphpack.pack(glyphs, pairs, mappings, fallback) returns packed
+      and Table.decode(packed.bytes) returns table {
     table_has_glyphs<G>(table, metrics.to_rows(glyphs))
   }
 }
@@ -104,21 +140,30 @@ proof fn table_has_glyphs<G: Metrics>(table: Table, rows: [List<Int>]) {
 pub proof fn packed_rows_kern<G: Metrics>(
   rows: [List<Int>],
   pairs: [Pair],
+  mappings: [Mapping],
+  fallback: Int?,
   left: Size,
   right: Size,
 ) {
   require left < rows.size, right < rows.size
 
-  claim if glyphpack.pack_rows<G>(rows, pairs) returns packed
+  claim if glyphpack.pack_rows<G>(rows, pairs, mappings, fallback) returns packed
       and Font<G>.open(packed.bytes) returns font {
     font.kerning(left, right) == kerning.kerning_in(pairs, left, right)
   }
 }
 
-pub proof fn packed_glyphs_kern<G: Metrics>(glyphs: [G], pairs: [Pair], left: Size, right: Size) {
+pub proof fn packed_glyphs_kern<G: Metrics>(
+  glyphs: [G],
+  pairs: [Pair],
+  mappings: [Mapping],
+  fallback: Int?,
+  left: Size,
+  right: Size,
+) {
   require left < glyphs.size, right < glyphs.size
 
-  claim if glyphpack.pack(glyphs, pairs) returns packed
+  claim if glyphpack.pack(glyphs, pairs, mappings, fallback) returns packed
       and Font<G>.open(packed.bytes) returns font {
     font.kerning(left, right) == kerning.kerning_in(pairs, left, right)
   }
@@ -159,33 +204,59 @@ pub proof fn a_row_comes_back(row: [Int]) {
   claim if metrics.from_row<Sample>(row) returns glyph { metrics.to_row(glyph) == row }
 }
 
-// A record has met its type's conditions already, so only its pairs can get a font refused. That
-// can only be proved for a particular type, so it isn't on `pack`, whose claims are for any type.
-fn pack_records<G: Metrics>(glyphs: [G], pairs: [Pair]) -> glyphpack.Packed {
-  claim succeeds == (kerning.are_known(pairs, glyphs.size) and kerning.are_consistent(pairs))
+// A record has met its type's conditions already, so only its pairs and its map can get a font
+// refused. That can only be proved for a particular type, so it isn't on `pack`, whose claims are
+// for any type.
+fn pack_records<G: Metrics>(
+  glyphs: [G],
+  pairs: [Pair],
+  mappings: [Mapping],
+  fallback: Int?,
+) -> glyphpack.Packed {
+  claim succeeds
+    == (kerning.are_known(pairs, glyphs.size)
+      and kerning.are_consistent(pairs)
+      and characters.are_valid(mappings, glyphs.size)
+      and characters.is_fallback(fallback, glyphs.size))
   claim if fails glyphpack.Refusals { all } {
     every found in all { found is not :broken_rule(_, _, _) }
   }
 
   prove every glyph in glyphs { fits(metrics.to_row(glyph), metrics.fields<G>) }
 
-  glyphpack.pack(glyphs, pairs)
+  glyphpack.pack(glyphs, pairs, mappings, fallback)
 }
 
-pub fn pack_sample(glyphs: [Sample], pairs: [Pair]) -> glyphpack.Packed {
-  claim succeeds == (kerning.are_known(pairs, glyphs.size) and kerning.are_consistent(pairs))
+pub fn pack_sample(
+  glyphs: [Sample],
+  pairs: [Pair],
+  mappings: [Mapping],
+  fallback: Int?,
+) -> glyphpack.Packed {
+  claim succeeds
+    == (kerning.are_known(pairs, glyphs.size)
+      and kerning.are_consistent(pairs)
+      and characters.are_valid(mappings, glyphs.size)
+      and characters.is_fallback(fallback, glyphs.size))
 
-  pack_records(glyphs, pairs)
+  pack_records(glyphs, pairs, mappings, fallback)
 }
 
 // This is the whole trip, by the calls that a user makes.
-pub proof fn glyphs_come_back(glyphs: [Sample], pairs: [Pair], id: Int) {
-  claim if glyphpack.pack(glyphs, pairs) returns packed {
+pub proof fn glyphs_come_back(
+  glyphs: [Sample],
+  pairs: [Pair],
+  mappings: [Mapping],
+  fallback: Int?,
+  id: Int,
+) {
+  claim if glyphpack.pack(glyphs, pairs, mappings, fallback) returns packed {
     Font<Sample>.open(packed.bytes) returns font
       and if font.glyph(id) returns found { found == glyphs.get(id) }
   }
 
-  if glyphpack.pack(glyphs, pairs) returns packed and Table.decode(packed.bytes) returns table {
+  if glyphpack.pack(glyphs, pairs, mappings, fallback) returns packed
+      and Table.decode(packed.bytes) returns table {
     rows = metrics.to_rows(glyphs)
     prove every i, glyph in glyphs {
       metrics.from_row<Sample>(rows[i]) == glyph and rules.broken_by<Sample>(rows[i]) is none
@@ -206,8 +277,13 @@ pub fn read_sample(bytes: [u8], id: Int) -> Sample? {
   Font<Sample>.open(bytes).glyph(id)
 }
 
-pub fn pack_sample_rows(rows: [List<Int>], pairs: [Pair]) -> glyphpack.Packed {
-  glyphpack.pack_rows<Sample>(rows, pairs)
+pub fn pack_sample_rows(
+  rows: [List<Int>],
+  pairs: [Pair],
+  mappings: [Mapping],
+  fallback: Int?,
+) -> glyphpack.Packed {
+  glyphpack.pack_rows<Sample>(rows, pairs, mappings, fallback)
 }
 
 // This record has a line, private fields, and a rule on a field that has a default.
@@ -215,12 +291,24 @@ pub type Scaled { advance: u16, bearing: u16, room: u16 = 1000 } where advance +
 
 pub Scaled is Metrics { may read, build }
 
-pub proof fn scaled_glyphs_open(glyphs: [Scaled], pairs: [Pair]) {
-  claim if glyphpack.pack(glyphs, pairs) returns packed { Font<Scaled>.open(packed.bytes) succeeds }
+pub proof fn scaled_glyphs_open(
+  glyphs: [Scaled],
+  pairs: [Pair],
+  mappings: [Mapping],
+  fallback: Int?,
+) {
+  claim if glyphpack.pack(glyphs, pairs, mappings, fallback) returns packed {
+    Font<Scaled>.open(packed.bytes) succeeds
+  }
 
-  packed_glyphs_open<Scaled>(glyphs, pairs)
+  packed_glyphs_open<Scaled>(glyphs, pairs, mappings, fallback)
 }
 
-pub fn pack_scaled(glyphs: [Scaled], pairs: [Pair]) -> glyphpack.Packed {
-  pack_records(glyphs, pairs)
+pub fn pack_scaled(
+  glyphs: [Scaled],
+  pairs: [Pair],
+  mappings: [Mapping],
+  fallback: Int?,
+) -> glyphpack.Packed {
+  pack_records(glyphs, pairs, mappings, fallback)
 }

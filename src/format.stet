@@ -7,19 +7,24 @@ part format_proofs
 import leb128
 import cursor/low_bits { bit_at, number_at }
 import ./block { Block, field_encoding }
+import ./characters { Mapping, glyph_in }
 import ./field { Field }
 import ./kerning { Pair, kerning_in }
 import ./layout { BlockLayout, Layout }
 import ./table { Table }
 
-// Whether the bytes are the mark, then the layout's three blocks, and nothing more.
+// Whether the bytes are the mark, then the layout's three blocks, any map, and nothing more.
 pub spec fn is_table(bytes: [u8], layout: Layout) -> Bool {
-  Layout { metrics, classes, pairs } = layout
-  bytes.starts_with("GMT1")
+  Layout { metrics, classes, pairs, .. } = layout
+  bytes.starts_with(if layout.characters is none { "GMT1" } else { "GMT2" })
     and is_block(bytes, 4, metrics)
     and is_block(bytes, metrics.end, classes)
     and is_block(bytes, classes.end, pairs)
-    and pairs.end == bytes.size
+    and (if layout.characters is some(runs) {
+      is_map(bytes, layout, runs)
+    } else {
+      pairs.end == bytes.size
+    })
     and classes.row_count == metrics.row_count
     and classes.columns.size == 2
     and classes.columns[0].field.name == "left_class"
@@ -29,6 +34,21 @@ pub spec fn is_table(bytes: [u8], layout: Layout) -> Bool {
     and pairs.columns[1].field.name == "right_class"
     and pairs.columns[2].field.name == "kerning"
     and are_sorted(bytes, pairs)
+}
+
+spec fn is_map(bytes: [u8], layout: Layout, runs: BlockLayout) -> Bool {
+  is_block(bytes, layout.pairs.end, runs)
+    and bytes[runs.end..]
+      == leb128.encoding(if layout.fallback is some(glyph) { glyph + 1 } else { 0 })
+    and runs.columns.size == 3
+    and runs.columns[0].field.name == "code_point"
+    and runs.columns[1].field.name == "length"
+    and runs.columns[2].field.name == "glyph"
+    and every j in 0..runs.row_count {
+      value(bytes, runs, j, 1) >= 1 and every i in 0..j {
+        value(bytes, runs, i, 0) + value(bytes, runs, i, 1) <= value(bytes, runs, j, 0)
+      }
+    }
 }
 
 // Whether the metrics block has just these fields and rows.
@@ -60,6 +80,33 @@ spec fn kerns(bytes: [u8], layout: Layout, left: Int, right: Int, amount: Int) -
       key(bytes, layout.pairs, row) == wanted and value(bytes, layout.pairs, row, 2) == amount
     }
   }
+}
+
+// Whether there's a map only if the font needs one, with just these mappings and this fallback.
+pub spec fn has_map(bytes: [u8], layout: Layout, mappings: [Mapping], fallback: Int?) -> Bool {
+  layout.fallback == fallback
+    and (layout.characters is none) == (mappings.is_empty() and fallback is none)
+    and if layout.characters is some(runs) {
+      every code_point: Int {
+        maps(bytes, runs, code_point, glyph_in(mappings, code_point))
+      }
+    }
+}
+
+// Whether a search for the code point's run finds this glyph, or finds nothing and it has none.
+spec fn maps(bytes: [u8], runs: BlockLayout, code_point: Int, glyph: Int?) -> Bool {
+  if glyph is some(id) {
+    any row in 0..runs.row_count {
+      is_in_run(bytes, runs, row, code_point)
+        and value(bytes, runs, row, 2) + (code_point - value(bytes, runs, row, 0)) == id
+    }
+  } else {
+    every row in 0..runs.row_count { not is_in_run(bytes, runs, row, code_point) }
+  }
+}
+
+spec fn is_in_run(bytes: [u8], runs: BlockLayout, row: Int, code_point: Int) -> Bool {
+  0 <= code_point - value(bytes, runs, row, 0) < value(bytes, runs, row, 1)
 }
 
 spec fn is_block(bytes: [u8], header_start: Int, block: BlockLayout) -> Bool {

@@ -28,10 +28,26 @@ pub proof fn font_is_as_written(
   }
 }
 
+pub proof fn map_is_as_written(table: Table, layout: Layout, mappings: [Mapping], fallback: Int?) {
+  require layout.describes(table), table.is_standard(), table.has_map(mappings, fallback)
+
+  spec bytes = table.encoding()
+
+  claim has_map(bytes, layout, mappings, fallback)
+
+  blocks_are_as_written(table, layout, bytes)
+}
+
 proof fn blocks_are_as_written(table: Table, layout: Layout, bytes: [u8]) {
   require bytes == table.encoding(), layout.describes(table), table.is_standard()
 
-  claim bytes.starts_with("GMT1") and layout.pairs.end == bytes.size
+  claim bytes.starts_with(if layout.characters is none { "GMT1" } else { "GMT2" })
+  claim if layout.characters is some(runs) and table.map is some(map) {
+    is_map(bytes, layout, runs) and has_values(bytes, runs, map.runs)
+  } else {
+    layout.pairs.end == bytes.size
+  }
+
   claim is_block(bytes, 4, layout.metrics) and has_values(bytes, layout.metrics, table.metrics)
   claim is_block(bytes, layout.metrics.end, layout.classes)
     and has_values(bytes, layout.classes, table.classes)
@@ -42,6 +58,9 @@ proof fn blocks_are_as_written(table: Table, layout: Layout, bytes: [u8]) {
   block_is_as_written(table.metrics, layout.metrics, bytes, 4)
   block_is_as_written(table.classes, layout.classes, bytes, layout.metrics.end)
   block_is_as_written(table.pairs, layout.pairs, bytes, layout.classes.end)
+  if layout.characters is some(runs) and table.map is some(map) {
+    block_is_as_written(map.runs, runs, bytes, layout.pairs.end)
+  }
 }
 
 proof fn pairs_are_sorted(table: Table, pairs: BlockLayout, bytes: [u8]) {

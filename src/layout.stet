@@ -7,7 +7,14 @@ import ./block { Block }
 import ./field { Field }
 import ./table { Table, mark }
 
-pub data Layout { metrics: BlockLayout, classes: BlockLayout, pairs: BlockLayout }
+pub data Layout {
+  metrics: BlockLayout,
+  classes: BlockLayout,
+  pairs: BlockLayout,
+  // This has a row for each run, and is none if the font has no mappings and no fallback.
+  characters: BlockLayout? = none,
+  fallback: Size? = none,
+}
 
 pub data BlockLayout {
   // The rows are `bytes[start..end]`.
@@ -27,7 +34,15 @@ pub fn of(table: Table) -> Layout {
 
   metrics = of_block(table.metrics, mark.size)
   classes = of_block(table.classes, metrics.end)
-  Layout { metrics, classes, pairs: of_block(table.pairs, classes.end) }
+  pairs = of_block(table.pairs, classes.end)
+  map = table.map else return Layout { metrics, classes, pairs }
+  Layout {
+    metrics,
+    classes,
+    pairs,
+    characters: of_block(map.runs, pairs.end),
+    fallback: map.fallback,
+  }
 }
 
 fn of_block(block: Block, header_start: Size) -> BlockLayout {
@@ -56,6 +71,13 @@ internal spec fn Layout.describes(self, table: Table) -> Bool {
   @metrics.describes(table.metrics, mark.size)
     and @classes.describes(table.classes, @metrics.end)
     and @pairs.describes(table.pairs, @classes.end)
+    and if table.map is some(map) {
+      @characters is some(runs)
+        and runs.describes(map.runs, @pairs.end)
+        and @fallback == map.fallback
+    } else {
+      @characters is none and @fallback is none
+    }
 }
 
 internal spec fn BlockLayout.describes(self, block: Block, header_start: Int) -> Bool {
@@ -70,7 +92,12 @@ internal spec fn BlockLayout.describes(self, block: Block, header_start: Int) ->
 }
 
 Layout is Shown {
-  fn text(self) -> Text { "metrics: {@metrics}\nclasses: {@classes}\npairs: {@pairs}" }
+  fn text(self) -> Text {
+    var text = "metrics: {@metrics}\nclasses: {@classes}\npairs: {@pairs}"
+    if @characters is some(runs) { text.add("\ncharacters: {runs}") }
+    if @fallback is some(glyph) { text.add("\nfallback: glyph {glyph}") }
+    text
+  }
 }
 
 BlockLayout is Shown {

@@ -4,6 +4,7 @@
 must only panic explicitly
 
 import ./block { fits }
+import ./characters { Mapping }
 import ./field { Field }
 import ./format
 import ./kerning { Pair, are_consistent, are_known }
@@ -14,13 +15,21 @@ import ./table { Table }
 pub data Packed { bytes: List<u8>, layout: Layout }
 
 // `broken_rules` are the refusals that only the glyph's type could find.
-pub fn pack(fields: [Field], rows: [List<Int>], pairs: [Pair], broken_rules: [Refusal]) -> Packed
-    fails Refusals {
+pub fn pack(
+  fields: [Field],
+  rows: [List<Int>],
+  pairs: [Pair],
+  mappings: [Mapping],
+  fallback: Int?,
+  broken_rules: [Refusal],
+) -> Packed fails Refusals {
   claim succeeds
     == (broken_rules.is_empty()
       and (every row in rows { fits(row, fields) })
       and are_known(pairs, rows.size)
-      and are_consistent(pairs))
+      and are_consistent(pairs)
+      and characters.are_valid(mappings, rows.size)
+      and characters.is_fallback(fallback, rows.size))
 
   // This isn't a `proved require`, since each importer would have to prove that for its own type.
   spec are_rules = refusal.are_in_order(broken_rules)
@@ -28,41 +37,49 @@ pub fn pack(fields: [Field], rows: [List<Int>], pairs: [Pair], broken_rules: [Re
 
   claim if fails Refusals { all } { refusal.names_each_value(all, fields, rows) }
   claim if fails Refusals { all } and are_rules {
-    refusal.is_report(all, fields, rows, pairs)
+    refusal.is_report(all, fields, rows, pairs, mappings, fallback)
       and (every broken in broken_rules { all.has(broken) })
       and every found in all {
         found is not :broken_rule(_, _, _) or broken_rules.has(found)
       }
   }
 
-  claim if succeeds { is_packing_of(result, fields, rows, pairs) }
+  claim if succeeds {
+    is_packing_of(result, fields, rows, pairs, mappings, fallback)
+  }
 
   var refusals = refusal.of_rows(rows, fields)
   refusals.extend(broken_rules)
   refusals.append(refusal.of_pairs(pairs, rows.size))
+  refusals.append(refusal.of_map(mappings, fallback, rows.size))
   if not refusals.is_empty() { fail Refusals { all: refusals } }
 
-  table = Table.pack(fields, rows, pairs)
+  table = Table.pack(fields, rows, pairs, mappings, fallback)
   packed = Packed { bytes: table.encode(), layout: layout.of(table) }
   proof format.font_is_as_written(table, packed.layout, fields, rows, pairs)
+  proof format.map_is_as_written(table, packed.layout, mappings, fallback)
   packed
 }
 
-// Whether this is a table of just these glyphs and pairs, both to this package's reader and to a
-// renderer that goes by FORMAT.md and the layout.
+// Whether this is a table of just these glyphs, pairs and mappings, both to this package's reader
+// and to a renderer that goes by FORMAT.md and the layout.
 pub spec fn is_packing_of(
   packed: Packed,
   fields: [Field],
   rows: [List<Int>],
   pairs: [Pair],
+  mappings: [Mapping],
+  fallback: Int?,
 ) -> Bool {
   format.is_table(packed.bytes, packed.layout)
     and format.has_rows(packed.bytes, packed.layout, fields, rows)
     and format.has_kerning(packed.bytes, packed.layout, pairs)
+    and format.has_map(packed.bytes, packed.layout, mappings, fallback)
     and any table: Table {
       packed.bytes == table.encoding()
         and table.has_rows(fields, rows)
         and table.has_kerning(pairs)
+        and table.has_map(mappings, fallback)
         and table.is_merged(pairs)
         and table.is_compact()
     }

@@ -3,16 +3,25 @@
 part of refusal
 
 // Whether the list is right in all but its broken rules, which only the glyph's type can judge.
-pub spec fn is_report(all: [Refusal], fields: [Field], rows: [List<Int>], pairs: [Pair]) -> Bool {
+pub spec fn is_report(
+  all: [Refusal],
+  fields: [Field],
+  rows: [List<Int>],
+  pairs: [Pair],
+  mappings: [Mapping],
+  fallback: Int?,
+) -> Bool {
   are_in_order(all)
     and names_each_value(all, fields, rows)
     and names_each_size(all, fields, rows)
     and names_each_unknown(all, pairs, rows.size)
     and names_each_conflict(all, pairs)
+    and names_each_map_fault(all, mappings, fallback, rows.size)
     and every refusal in all {
       refusal is :broken_rule(_, _, _)
         or is_true_of_rows(refusal, fields, rows)
         or is_true_of_pairs(refusal, pairs, rows.size)
+        or is_true_of_map(refusal, mappings, fallback, rows.size)
     }
 }
 
