@@ -9,6 +9,24 @@ test "a character gives its glyph, or none even if there's a fallback" {
   expect packed.layout.characters?.row_count == 5
 }
 
+type Letter = Int where 64 <= it <= 72
+type Id = Int where 0 <= it <= 5
+
+test "each character gives what a plain map has for it" (given: Map<Letter, Id>, fallback: Id?) {
+  font = open(
+    pack(glyphs, [], given.map((code_point, glyph) => Mapping { code_point, glyph }), fallback)
+  )
+  for byte in 60..77 {
+    expected: Int? = if Letter.of(byte) is some(letter) and given.get(letter) is some(id) {
+      id
+    } else {
+      none
+    }
+
+    expect font.glyph_id(Char(u8(byte))) == expected
+  }
+}
+
 test "the bytes are the same with the mappings reversed or repeated, and from rows" {
   packed = pack(glyphs, pairs, mappings)
   expect pack(glyphs, pairs, mappings.reversed() + mappings_of([(65, 2)])) == packed

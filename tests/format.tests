@@ -1,6 +1,6 @@
 // Compares the packed bytes with those of a slow writer that follows FORMAT.md and NOTES.md.
 
-import glyphpack { Field, Pair, pack }
+import glyphpack { Field, Mapping, Pair, pack }
 
 data Glyph { advance: Int where 0 <= it <= 1000, fixed: Int where it == -7, bearing: i32 }
 
@@ -110,4 +110,49 @@ test "so are those of an empty font, and of one whose counts take two bytes" {
   glyphs = List.filled_by(count, id => Glyph { advance: id, fixed: -7, bearing: i32(-id) })
   pairs = List.filled_by(count, id => Pair { left: id, right: id * 3 % count, value: id - 200 })
   expect pack(glyphs, pairs).bytes == plain_table(glyphs, pairs)
+}
+
+// These are consecutive but for the gap that isn't characters, so many mappings join into runs.
+type Place = Int where 0 <= it < code_points.size
+
+const code_points = [0, 1, 55_293, 55_294, 55_295, 57_344, 57_345, 1_114_110, 1_114_111]
+
+// A run starts at each mapping that doesn't carry on from another.
+fn plain_map(mappings: [Mapping], fallback: Int?) -> List<u8> {
+  var runs = List<List<Int>>()
+  for Mapping { code_point, glyph } in mappings {
+    if mappings.has(Mapping { code_point: code_point - 1, glyph: glyph - 1 }) { continue }
+    var length = 1
+    while mappings.has(Mapping { code_point: code_point + length, glyph: glyph + length }) {
+      length += 1
+    }
+
+    _ = runs.push_unique([code_point, length, glyph])
+  }
+
+  tight_block(["code_point", "length", "glyph"], runs.sorted())
+    + plain_number((fallback else -1) + 1, false)
+}
+
+test "a map's bytes are a plain writer's, however the mappings are listed" (
+  glyphs: [Glyph; 5],
+  given: Map<Place, Id>,
+  fallback: Id?,
+) {
+  pairs = [Pair { left: 0, right: 1, value: -70 }]
+  mappings = given.map((place, glyph) => Mapping { code_point: code_points[place], glyph })
+  var expected = plain_table(glyphs, pairs)
+  if not mappings.is_empty() or fallback is not none {
+    expected = concat(["GMT2", expected[4..], plain_map(mappings, fallback)])
+  }
+
+  expect pack(glyphs, pairs, mappings, fallback).bytes == expected
+  expect pack(glyphs, pairs, mappings.reversed() + mappings, fallback).bytes == expected
+}
+
+test "so are those of a fallback whose count takes two bytes" {
+  glyphs = List.filled(129, Glyph { advance: 0, fixed: -7, bearing: 0 })
+  fallback = each(126, 127, 128)
+  expect pack(glyphs, fallback: fallback).bytes
+    == concat(["GMT2", plain_table(glyphs, [])[4..], plain_map([], fallback)])
 }

@@ -1,6 +1,6 @@
 // Compares the refusals with a plain model of NOTES.md, for a type that has nested conditions.
 
-import glyphpack { Field, Pair, Refusal, pack_rows }
+import glyphpack { Field, Mapping, Pair, Refusal, pack_rows }
 
 type Edge = Int where 0 <= it <= 2
 
@@ -63,8 +63,37 @@ fn expected_refusals(rows: [List<Int>], pairs: [Pair]) -> List<Refusal> {
   found
 }
 
-fn refusals_of(rows: [List<Int>], pairs: [Pair]) -> List<Refusal> {
-  _ = pack_rows<Glyph>(rows, pairs) catch refusals { return refusals.all }
+fn expected_of_map(mappings: [Mapping], fallback: Int?, glyph_count: Int) -> List<Refusal> {
+  var found = List<Refusal>()
+  for at, Mapping { code_point, .. } in mappings {
+    if code_point is not 0..=1_114_111 or code_point is 55_296..=57_343 {
+      found.push(:not_a_character(at, code_point))
+    }
+  }
+
+  for at, Mapping { glyph, .. } in mappings {
+    if glyph < 0 or glyph >= glyph_count { found.push(:unknown_mapped_glyph(at, glyph)) }
+  }
+
+  for at, mapping in mappings {
+    first = mappings.find_where(other => other.code_point == mapping.code_point) else never
+    if mappings[first].glyph != mapping.glyph { found.push(:mapping_conflict(at, first)) }
+  }
+
+  if fallback is some(glyph) and (glyph < 0 or glyph >= glyph_count) {
+    found.push(:unknown_fallback(glyph))
+  }
+
+  found
+}
+
+fn refusals_of(
+  rows: [List<Int>],
+  pairs: [Pair],
+  mappings: [Mapping] = [],
+  fallback: Int? = none,
+) -> List<Refusal> {
+  _ = pack_rows<Glyph>(rows, pairs, mappings, fallback) catch refusals { return refusals.all }
   []
 }
 
@@ -75,6 +104,23 @@ test "a font's refusals are the model's, in its order" (
   rows = given.map(numbers)
   pairs = kerning.map(((left, right, value)) => Pair { left, right, value })
   expect refusals_of(rows, pairs) == expected_refusals(rows, pairs)
+}
+
+type Place = Int where 0 <= it < code_points.size
+
+const code_points = [-1, 0, 55_295, 55_296, 57_343, 57_344, 1_114_111, 1_114_112]
+
+test "those of its map are the model's too, and come last" (
+  given: List<Row>,
+  kerning: List<(Number, Number, Edge)>,
+  mapped: List<(Place, Number)>,
+  fallback: Number?,
+) {
+  rows = given.map(numbers)
+  pairs = kerning.map(((left, right, value)) => Pair { left, right, value })
+  mappings = mapped.map(((place, glyph)) => Mapping { code_point: code_points[place], glyph })
+  expect refusals_of(rows, pairs, mappings, fallback)
+    == expected_refusals(rows, pairs) + expected_of_map(mappings, fallback, rows.size)
 }
 
 test "every row near the ranges is refused as the model says, alone or with the others" {
