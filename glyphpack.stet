@@ -14,6 +14,7 @@ import ./src/damage
 import ./src/field
 import ./src/kerning { are_consistent, are_known }
 import ./src/layout
+import ./src/line
 import ./src/metrics
 import ./src/packing
 import ./src/refusal
@@ -33,6 +34,9 @@ pub type Packed = packing.Packed
 pub type Layout = layout.Layout
 pub type BlockLayout = layout.BlockLayout
 pub type Column = layout.Column
+pub type Line = line.Line
+pub type PlacedGlyph = line.PlacedGlyph
+pub type LineError = line.LineError
 
 // Returns the record's fields in the order that they're packed. One inside another record has a
 // name such as "bounds.x_min".
@@ -152,4 +156,13 @@ pub fn Font.glyph_id(self, character: Char) -> Int? {
   claim if result is some(id) { 0 <= id < @glyph_count() }
 
   @table.glyph_id(character)
+}
+
+// Returns a glyph and a pen position for each code point of the text, and the line's width.
+// `advance_of` gets the advance from a glyph's record.
+pub fn Font.set_line(self, text: Str, advance_of: pure fn(G) -> Int) -> Line fails LineError {
+  // Every glyph is found first, so a missing one is reported even if the line is too wide.
+  ids = line.glyph_ids(@table, text.char_list())
+  advances = ids.map(id => advance_of(@glyph(id) else never))
+  line.place(ids, advances, line.kernings(@table, ids))
 }
