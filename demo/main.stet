@@ -1,6 +1,6 @@
 // Packs a small font, and then sets a word in it as a tiny text renderer would.
 
-import glyphpack { Font, Pair }
+import glyphpack { Font, Mapping, Pair }
 
 type Bearing = Int where -128 <= it <= 127
 type Height = Int where -250 <= it <= 1000
@@ -42,23 +42,19 @@ fn kerning_pairs() -> List<Pair> {
 }
 
 fn set_word(font: Font<Glyph>, word: Str) {
-  ids = word.char_list().map(id_of)
-  var pen = 0
-  for i, id in ids {
-    if i > 0 {
-      pen += font.kerning(ids[i - 1], id) else panic("each letter was packed")
-    }
-
-    glyph = font.glyph(id) else panic("each letter was packed")
-    Console.print("{letters[id]} starts at {pen + glyph.left_bearing}")
-    pen += glyph.advance
+  line = font.set_line(word, glyph => glyph.advance)
+  for i, letter in word.char_list() {
+    placed = line.glyphs[i]
+    glyph = font.glyph(placed.id) else panic("a line only has the font's own glyphs")
+    Console.print("{letter} starts at {placed.position + glyph.left_bearing}")
   }
 
-  Console.print("{word} is {pen} units wide")
+  Console.print("{word} is {line.width} units wide")
 }
 
 fn main() {
-  packed = glyphpack.pack_rows<Glyph>(source, kerning_pairs())
+  mappings = letters.map(letter => Mapping { code_point: Int(letter), glyph: id_of(letter) })
+  packed = glyphpack.pack_rows<Glyph>(source, kerning_pairs(), mappings)
   Console.print("{packed.layout}\n")
   set_word(Font<Glyph>.open(packed.bytes), "WÁVE")
 
