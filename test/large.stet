@@ -1,6 +1,6 @@
 // Packs fonts of a real size, and reads all that they list back.
 
-import glyphpack { Font, Pair }
+import glyphpack { Font, Mapping, Pair }
 
 data Glyph {
   advance: Int where 0 <= it <= 4000,
@@ -48,6 +48,58 @@ fn check(name: Str, glyph_count: Size, pairs: [Pair], class_pairs: Int) {
   )
 }
 
+// Maps every character there is, to glyphs that go up by `step`, and sets them all as one line.
+fn check_map(name: Str, step: Int, run_count: Int) {
+  glyph_count = 65_535
+  var mappings = List<Mapping>(), text = ""
+  for code_point in reverse 0..=0x10_ffff {
+    character = Char.of(u32(code_point)) else continue
+    mappings.push(Mapping { code_point, glyph: code_point * step % glyph_count })
+    text.push_char(character)
+  }
+
+  glyphs = List.filled_by(glyph_count, glyph)
+  pairs = List.filled_by(glyph_count, id => Pair {
+    left: (id + step) % glyph_count,
+    right: id,
+    value: -1 - id % 200,
+  })
+
+  start = Clock.monotonic()
+  packed = glyphpack.pack(glyphs, pairs, mappings)
+  packed_at = Clock.monotonic()
+  font = Font<Glyph>.open(packed.bytes)
+  opened_at = Clock.monotonic()
+  for i, character in text.char_list() {
+    if font.glyph_id(character) != mappings[i].glyph { panic("{name}: {mappings[i]} has changed") }
+  }
+
+  found_at = Clock.monotonic()
+  line = font.set_line(text, found => found.advance)
+  set_at = Clock.monotonic()
+
+  var pen = 0
+  for i, Mapping { glyph: id, .. } in mappings {
+    if i > 0 and mappings[i - 1].glyph == pairs[id].left { pen += pairs[id].value }
+    if line.glyphs[i].id != id or line.glyphs[i].position != pen {
+      panic("{name}: {line.glyphs[i]} is out of place")
+    }
+
+    pen += glyphs[id].advance
+  }
+
+  if line.width != pen {
+    panic("{name}: the line is {line.width} wide, and not {pen}")
+  }
+
+  if packed.layout.characters?.row_count != run_count { panic("{name}: {packed.layout}") }
+  Console.print(
+    "{name}: {mappings.size} characters and {run_count} runs in {packed.bytes.size} bytes"
+  )
+  Console.print("  pack {packed_at - start}, open {opened_at - packed_at}")
+  Console.print("  all characters {found_at - opened_at}, as one line {set_at - found_at}")
+}
+
 fn main() {
   // A thousand glyphs all kern with one another, in 100 left classes and 80 right ones.
   dense = List.filled_by(1000 * 1000, i => {
@@ -60,4 +112,8 @@ fn main() {
   // No two glyphs are alike. A matrix of these classes would have four billion cells.
   diagonal = List.filled_by(65_535, id => Pair { left: id, right: id, value: 1 + id % 200 })
   check("diagonal", 65_535, diagonal, class_pairs: 65_535)
+
+  // The glyphs start again from 0 seventeen times, and the gap in the characters splits one run.
+  check_map("in order", step: 1, run_count: 19)
+  check_map("scattered", step: 2, run_count: 1_112_064)
 }
