@@ -14,7 +14,7 @@ import ./src/damage
 import ./src/field
 import ./src/kerning { are_consistent, are_known }
 import ./src/layout
-import ./src/line
+import ./src/line { Kerned, Step }
 import ./src/metrics
 import ./src/packing
 import ./src/refusal
@@ -162,7 +162,21 @@ pub fn Font.glyph_id(self, character: Char) -> Int? {
 // `advance_of` gets the advance from a glyph's record.
 pub fn Font.set_line(self, text: Str, advance_of: pure fn(G) -> Int) -> Line fails LineError {
   // Every glyph is found first, so a missing one is reported even if the line is too wide.
-  ids = line.glyph_ids(@table, text.char_list())
-  advances = ids.map(id => advance_of(@glyph(id) else never))
-  line.place(ids, advances, line.kernings(@table, ids))
+  found = line.find_glyphs(@table, text.char_list())
+  line.place(@steps(found, advance_of))
+}
+
+// This has no `require` or `never`, since each importer would have to prove it for its own type.
+fn Font.steps(self, found: [Kerned], advance_of: pure fn(G) -> Int) -> List<Step> {
+  claim result.size == found.size and every i, step in result {
+    step.id == found[i].id
+      and step.kerning == found[i].kerning
+      and @glyph(step.id) is some(glyph)
+      and step.advance == advance_of(glyph)
+  }
+
+  found.map(Kerned { id, kerning } => {
+    glyph = @glyph(id) else panic("opening checked each glyph id")
+    Step { id, kerning, advance: advance_of(glyph) }
+  })
 }

@@ -6,6 +6,7 @@ import ./src/block { fits }
 import ./src/characters { Mapping }
 import ./src/field { Field }
 import ./src/kerning { Pair }
+import ./src/line
 import ./src/metrics
 import ./src/packing
 import ./src/rules
@@ -169,6 +170,37 @@ pub proof fn packed_glyphs_kern<G: Metrics>(
   }
 }
 
+// Each character that was mapped gives exactly its glyph, and every other gives none.
+pub proof fn packed_rows_map<G: Metrics>(
+  rows: [List<Int>],
+  pairs: [Pair],
+  mappings: [Mapping],
+  fallback: Int?,
+  character: Char,
+  glyph: Int,
+) {
+  claim if glyphpack.pack_rows<G>(rows, pairs, mappings, fallback) returns packed
+      and Font<G>.open(packed.bytes) returns font {
+    (font.glyph_id(character) == glyph)
+      == mappings.has(Mapping { code_point: Int(character), glyph })
+  }
+}
+
+pub proof fn packed_glyphs_map<G: Metrics>(
+  glyphs: [G],
+  pairs: [Pair],
+  mappings: [Mapping],
+  fallback: Int?,
+  character: Char,
+  glyph: Int,
+) {
+  claim if glyphpack.pack(glyphs, pairs, mappings, fallback) returns packed
+      and Font<G>.open(packed.bytes) returns font {
+    (font.glyph_id(character) == glyph)
+      == mappings.has(Mapping { code_point: Int(character), glyph })
+  }
+}
+
 // Code that goes through a type's parts can only be proved for a particular type. So this one has a
 // part of each kind, and a range in each form that README.md lists.
 const em = 1000
@@ -257,15 +289,7 @@ pub proof fn glyphs_come_back(
 
   if glyphpack.pack(glyphs, pairs, mappings, fallback) returns packed
       and Table.decode(packed.bytes) returns table {
-    rows = metrics.to_rows(glyphs)
-    prove every i, glyph in glyphs {
-      metrics.from_row<Sample>(rows[i]) == glyph and rules.broken_by<Sample>(rows[i]) is none
-    } by {
-      a_record_comes_back(glyph)
-    }
-
-    prove table.has_rows(metrics.fields<Sample>, rows)
-    table_has_glyphs<Sample>(table, rows)
+    table_has_samples(table, glyphs)
   }
 }
 
@@ -275,6 +299,128 @@ pub fn read_sample(bytes: [u8], id: Int) -> Sample? {
   claim terminates
 
   Font<Sample>.open(bytes).glyph(id)
+}
+
+fn advance_of(glyph: Sample) -> Int { glyph.advance }
+
+pub fn set_sample(bytes: [u8], text: Str) -> glyphpack.Line {
+  claim never panics
+  claim terminates
+
+  font = Font<Sample>.open(bytes)
+
+  // Opening built each glyph once, so getting its advance can't panic.
+  prove every id in 0..font.glyph_count() { font.glyph(id) returns _ }
+  prove if line.find_glyphs(Table.decode(bytes), text.char_list()) returns found {
+    every kerned in found {
+      font.glyph(kerned.id) returns _ and 0 <= kerned.id < font.glyph_count()
+    }
+  }
+
+  font.set_line(text, advance_of)
+}
+
+// This is the whole trip for a line, which is judged only by what was given to `pack`.
+pub fn set_packed_sample(
+  glyphs: [Sample],
+  pairs: [Pair],
+  mappings: [Mapping],
+  fallback: Int?,
+  text: Str,
+) -> glyphpack.Line {
+  spec ids = ids_in(mappings, fallback, text)
+
+  claim if succeeds {
+    is_line_of(result, ids, glyphs, pairs)
+  } else {
+    fails glyphpack.Refusals(_)
+      or (fails glyphpack.LineError(error) and is_error_of(error, text, ids, glyphs, pairs))
+  }
+
+  packed = glyphpack.pack(glyphs, pairs, mappings, fallback)
+  font = Font<Sample>.open(packed.bytes)
+
+  // The table has what was packed, so the line is made from those glyphs, advances and kerning.
+  spec table = Table.decode(packed.bytes)
+  prove table.has_rows(metrics.fields<Sample>, metrics.to_rows(glyphs))
+  prove table.has_kerning(pairs) and table.has_map(mappings, fallback)
+  proof table_has_samples(table, glyphs)
+  spec letters = text.chars.remaining()
+  prove every i, letter in letters {
+    (line.glyph_for(table, letter) else -1) == ids[i] and line.glyph_for(table, letter) != -1
+  }
+
+  prove every id, glyph in glyphs {
+    if font.glyph(id) returns found { found == glyph }
+  }
+
+  prove if line.find_glyphs(table, text.char_list()) returns found {
+    found.size == ids.size and every i, glyph in found {
+      glyph.id == ids[i]
+        and glyph.kerning == if i == 0 { 0 } else { kerning.kerning_in(pairs, ids[i - 1], ids[i]) }
+    }
+  }
+
+  font.set_line(text, advance_of)
+}
+
+proof fn table_has_samples(table: Table, glyphs: [Sample]) {
+  require table.has_rows(metrics.fields<Sample>, metrics.to_rows(glyphs))
+
+  claim has_samples(table, glyphs)
+
+  rows = metrics.to_rows(glyphs)
+  prove every i, glyph in glyphs {
+    metrics.from_row<Sample>(rows[i]) == glyph and rules.broken_by<Sample>(rows[i]) is none
+  } by {
+    a_record_comes_back(glyph)
+  }
+
+  table_has_glyphs<Sample>(table, rows)
+}
+
+spec fn has_samples(table: Table, glyphs: [Sample]) -> Bool {
+  rules.is_table_of<Sample>(table)
+    and table.metrics.row_count == glyphs.size
+    and every id, glyph in glyphs {
+      table.row(id) is some(row) and metrics.from_row<Sample>(row) returns built and built == glyph
+    }
+}
+
+// Each character's glyph, or the fallback, or else -1.
+spec fn ids_in(mappings: [Mapping], fallback: Int?, text: Str) -> [Int] {
+  text.chars.remaining()
+    .map(letter => characters.glyph_in(mappings, Int(letter)) else fallback else -1)
+}
+
+spec fn are_steps_of(steps: [line.Step], ids: [Int], glyphs: [Sample], pairs: [Pair]) -> Bool {
+  steps.size == ids.size and every i, step in steps {
+    step.id == ids[i]
+      and 0 <= step.id < glyphs.size
+      and step.advance == glyphs[step.id].advance
+      and step.kerning == if i == 0 { 0 } else { kerning.kerning_in(pairs, ids[i - 1], ids[i]) }
+  }
+}
+
+spec fn is_line_of(set: glyphpack.Line, ids: [Int], glyphs: [Sample], pairs: [Pair]) -> Bool {
+  any steps: List<line.Step> {
+    are_steps_of(steps, ids, glyphs, pairs) and line.is_exact(set, steps)
+  }
+}
+
+spec fn is_error_of(
+  error: glyphpack.LineError,
+  text: Str,
+  ids: [Int],
+  glyphs: [Sample],
+  pairs: [Pair],
+) -> Bool {
+  match error {
+    :no_glyph(at, letter) => ids.find(-1) == at and text.chars.remaining().get(at) == letter
+    :too_wide => any steps: List<line.Step> {
+      are_steps_of(steps, ids, glyphs, pairs) and not line.can_be_measured(steps)
+    }
+  }
 }
 
 pub fn pack_sample_rows(

@@ -25,13 +25,18 @@ LineError is Shown {
   }
 }
 
+// A glyph, and its kerning with the one before it.
+pub data Kerned { id: Int, kerning: Int }
+
+// The pen moves by `kerning`, draws the glyph, and then moves by `advance`.
+pub data Step { id: Int, kerning: Int, advance: Int }
+
 // Returns each character's glyph, or the fallback in its place.
-pub fn glyph_ids(table: Table, text: [Char]) -> List<Int> fails LineError {
+pub fn find_glyphs(table: Table, text: [Char]) -> List<Kerned> fails LineError {
+  claim never panics
   claim succeeds == every character in text { glyph_for(table, character) is not none }
   claim if succeeds {
-    result.size == text.size and every i, id in result {
-      glyph_for(table, text[i]) == id and 0 <= id < table.metrics.row_count
-    }
+    result.size == text.size and are_glyphs_of(result, table, text)
   }
 
   claim if fails error {
@@ -41,43 +46,36 @@ pub fn glyph_ids(table: Table, text: [Char]) -> List<Int> fails LineError {
       and every i in 0..position { glyph_for(table, text[i]) is not none }
   }
 
-  var ids = List<Int>()
+  var found = List<Kerned>()
   for position, character in text {
-    ids.push(
-      table.glyph_id(character) else table.fallback() else fail :no_glyph(position, character)
-    )
+    invariant found.size == position and are_glyphs_of(found, table, text)
+
+    id = table.glyph_id(character) else table.fallback() else fail :no_glyph(position, character)
+    kerning = if found.last() is some(before) { table.kerning(before.id, id) else never } else { 0 }
+    found.push(Kerned { id, kerning })
   }
 
-  ids
+  found
 }
 
-// Returns each glyph's kerning with the one before it, which is 0 for the first.
-pub fn kernings(table: Table, ids: [Int]) -> List<Int> {
-  require every id in ids { 0 <= id < table.metrics.row_count }
-
-  claim result.size == ids.size and every i, value in result {
-    value == if i == 0 { 0 } else { table.stored_kerning(ids[i - 1], ids[i]) }
-  }
-
-  List.filled_by(ids.size, i => if i == 0 {
-    0
-  } else {
-    table.kerning(ids[i - 1], ids[i]) else never
-  })
-}
-
-pub fn place(ids: [Int], advances: [Int], kernings: [Int]) -> Line fails LineError {
-  require advances.size == ids.size, kernings.size == ids.size
-
-  claim succeeds == can_be_measured(advances, kernings)
-  claim if succeeds { is_exact(result, ids, advances, kernings) } else { fails :too_wide }
+pub fn place(steps: [Step]) -> Line fails LineError {
+  claim never panics
+  claim succeeds == can_be_measured(steps)
+  claim if succeeds { is_exact(result, steps) } else { fails :too_wide }
 
   // Between an advance and the kerning after it, the pen may be outside an Int's range.
   var glyphs = List<PlacedGlyph>(), pen = i128(0)
-  for i, id in ids {
-    position = Int.of(pen + kernings[i]) else fail :too_wide
+  for i, Step { id, kerning, advance } in steps {
+    invariant pen == width_of(steps[..i]) and glyphs.size == i
+    invariant every j in 0..i { fits(position_of(j, steps)) }
+    invariant every j, glyph in glyphs {
+      glyph.id == steps[j].id and glyph.position == position_of(j, steps)
+    }
+
+    prove position_of(i, steps) == pen + kerning
+    position = Int.of(pen + kerning) else fail :too_wide
     glyphs.push(PlacedGlyph { id, position })
-    pen = i128(position) + advances[i]
+    pen = i128(position) + advance
   }
 
   Line { glyphs, width: Int.of(pen) else fail :too_wide }
@@ -88,23 +86,32 @@ pub spec fn glyph_for(table: Table, character: Char) -> Int? {
   if table.map is some(map) and map.fallback is some(id) { id } else { none }
 }
 
+// Whether these are the glyphs that the text starts with.
+spec fn are_glyphs_of(found: [Kerned], table: Table, text: [Char]) -> Bool {
+  found.size <= text.size and every i, glyph in found {
+    glyph_for(table, text[i]) == glyph.id
+      and 0 <= glyph.id < table.metrics.row_count
+      and glyph.kerning == if i == 0 { 0 } else { table.stored_kerning(found[i - 1].id, glyph.id) }
+  }
+}
+
 // Whether the line has these glyphs, each after all the advances and kerning that come before it.
-pub spec fn is_exact(line: Line, ids: [Int], advances: [Int], kernings: [Int]) -> Bool {
-  line.glyphs.size == ids.size
-    and line.width == advances.sum() + kernings.sum()
+pub spec fn is_exact(line: Line, steps: [Step]) -> Bool {
+  line.glyphs.size == steps.size
+    and line.width == width_of(steps)
     and every i, glyph in line.glyphs {
-      glyph.id == ids[i] and glyph.position == position_of(i, advances, kernings)
+      glyph.id == steps[i].id and glyph.position == position_of(i, steps)
     }
 }
 
-pub spec fn can_be_measured(advances: [Int], kernings: [Int]) -> Bool {
-  fits(advances.sum() + kernings.sum())
-    and every i in 0..advances.size { fits(position_of(i, advances, kernings)) }
+pub spec fn can_be_measured(steps: [Step]) -> Bool {
+  fits(width_of(steps)) and every i in 0..steps.size { fits(position_of(i, steps)) }
 }
 
-spec fn position_of(i: Int, advances: [Int], kernings: [Int]) -> Int {
-  if not (0 <= i < advances.size and i < kernings.size) { return 0 }
-  advances[..i].sum() + kernings[..i + 1].sum()
+spec fn position_of(i: Int, steps: [Step]) -> Int {
+  if 0 <= i < steps.size { width_of(steps[..i]) + steps[i].kerning } else { 0 }
 }
+
+spec fn width_of(steps: [Step]) -> Int { steps.sum(step => step.kerning + step.advance) }
 
 spec fn fits(number: Int) -> Bool { -(1 << 63) <= number < 1 << 63 }

@@ -7,7 +7,7 @@ part table_bytes, table_map, table_size
 import cursor
 import leb128
 import ./block { Block, fits }
-import ./characters { Mapping, glyph_in }
+import ./characters { Mapping, Run, glyph_in }
 import ./damage { Damaged }
 import ./field { Field }
 import ./kerning { Pair, are_consistent, are_known, kerning_in }

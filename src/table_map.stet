@@ -35,7 +35,17 @@ fn pack_map(mappings: [Mapping], fallback: Int?, glyph_count: Size) -> Character
     tightest("glyph", rows, glyph_column),
   ]
 
-  CharacterMap { runs: Block.pack(fields, rows), fallback }
+  block = Block.pack(fields, rows)
+  prove has_runs(block, runs)
+  proof ends_are_stored(block, rows)
+  proof runs_are_stored(block, runs, glyph_count)
+  prove every code_point: Int {
+    run_glyph(block, code_point) == glyph_in(mappings, code_point)
+  } by {
+    glyph_is_stored(block, runs, mappings, glyph_count, code_point)
+  }
+
+  CharacterMap { runs: block, fallback }
 }
 
 // Returns none if the character isn't mapped, even if there's a fallback.
@@ -72,6 +82,7 @@ fn search_runs(runs: Block, code_point: Size, glyph_count: ProofOnly<Size>) -> I
     } else if offset >= runs.get(middle, length_column) {
       low = middle + 1
     } else {
+      proof run_gives_glyph(runs, glyph_count, middle, code_point)
       return runs.get(middle, glyph_column) + offset
     }
   }
@@ -89,6 +100,9 @@ fn check_map(map: CharacterMap, glyph_count: Size) {
   // could ask for any number, fail at the second.
   var next = 0
   for row in 0..runs.row_count {
+    invariant every i in 0..row { is_run(runs, i, glyph_count) and run_end(runs, i) <= next }
+    invariant next == if row == 0 { 0 } else { run_end(runs, row - 1) }
+
     length = runs.get(row, length_column)
     if length < 1 { fail Damaged.out_of_range("length") }
     first = runs.get(row, code_point_column)
@@ -136,21 +150,24 @@ spec fn CharacterMap.is_valid(self, glyph_count: Int) -> Bool {
 
 // Whether the rows are in order, don't overlap, and only have characters and known glyphs.
 spec fn are_runs(runs: Block, glyph_count: Int) -> Bool {
-  runs.fields.size == 3 and every row in 0..runs.row_count {
-    runs.value(row, length_column) >= 1
-      and characters.are_characters(runs.value(row, code_point_column), run_end(runs, row) - 1)
-      and 0 <= runs.value(row, glyph_column) <= glyph_count - runs.value(row, length_column)
-      and every earlier in 0..row { run_end(runs, earlier) <= runs.value(row, code_point_column) }
-  }
+  runs.fields.size == 3 and every row in 0..runs.row_count { is_run(runs, row, glyph_count) }
+}
+
+spec fn is_run(runs: Block, row: Int, glyph_count: Int) -> Bool {
+  runs.value(row, length_column) >= 1
+    and characters.are_characters(runs.value(row, code_point_column), run_end(runs, row) - 1)
+    and 0 <= runs.value(row, glyph_column) <= glyph_count - runs.value(row, length_column)
+    and every earlier in 0..row { run_end(runs, earlier) <= runs.value(row, code_point_column) }
 }
 
 // Whether no two runs could be one, and no range is wider than its values need.
-spec fn CharacterMap.is_compact(self) -> Bool {
-  is_tight(@runs) and every j in 0..@runs.row_count {
+spec fn CharacterMap.is_compact(self) -> Bool { is_tight(@runs) and are_fewest(@runs) }
+
+spec fn are_fewest(runs: Block) -> Bool {
+  every j in 0..runs.row_count {
     every i in 0..j {
-      run_end(@runs, i) != @runs.value(j, code_point_column)
-        or @runs.value(i, glyph_column) + @runs.value(i, length_column)
-          != @runs.value(j, glyph_column)
+      run_end(runs, i) != runs.value(j, code_point_column)
+        or runs.value(i, glyph_column) + runs.value(i, length_column) != runs.value(j, glyph_column)
     }
   }
 }
@@ -161,4 +178,62 @@ spec fn CharacterMap.is_standard(self) -> Bool {
     and @runs.fields[1].name == "length"
     and @runs.fields[2].name == "glyph"
     and @runs.ends_in_zeros()
+}
+
+spec fn has_runs(block: Block, runs: [Run]) -> Bool {
+  block.fields.size == 3 and block.row_count == runs.size and every row, run in runs {
+    block.value(row, code_point_column) == run.code_point
+      and block.value(row, length_column) == run.length
+      and block.value(row, glyph_column) == run.glyph
+  }
+}
+
+proof fn runs_are_stored(block: Block, runs: [Run], glyph_count: Int) {
+  require has_runs(block, runs), characters.are_apart(runs)
+  require every run in runs { run.is_valid(glyph_count) }
+
+  claim are_runs(block, glyph_count) and are_fewest(block)
+}
+
+proof fn run_gives_glyph(runs: Block, glyph_count: Int, row: Int, code_point: Int) {
+  require are_runs(runs, glyph_count), 0 <= row < runs.row_count, covers(runs, row, code_point)
+
+  claim run_glyph(runs, code_point)
+    == runs.value(row, glyph_column) + code_point - runs.value(row, code_point_column)
+
+  prove range_list(0, runs.row_count)[row] == row
+}
+
+proof fn glyph_is_stored(
+  block: Block,
+  runs: [Run],
+  mappings: [Mapping],
+  glyph_count: Size,
+  code_point: Int,
+) {
+  require has_runs(block, runs), are_runs(block, glyph_count), characters.are_consistent(mappings)
+  require every mapping: Mapping {
+    mappings.has(mapping) == characters.is_covered(mapping, runs)
+  }
+
+  claim run_glyph(block, code_point) == glyph_in(mappings, code_point)
+
+  prove every row in 0..runs.size {
+    if covers(block, row, code_point) {
+      run_glyph(block, code_point) == glyph_in(mappings, code_point)
+    }
+  } by {
+    run_gives_glyph(block, glyph_count, row, code_point)
+    glyph = runs[row].glyph + code_point - runs[row].code_point
+    prove characters.is_covered(Mapping { code_point, glyph }, runs)
+    prove mappings.has(Mapping { code_point, glyph })
+  }
+
+  prove every mapping in mappings {
+    if mapping.code_point == code_point {
+      any row in 0..runs.size { covers(block, row, code_point) }
+    }
+  } by {
+    prove characters.is_covered(mapping, runs)
+  }
 }

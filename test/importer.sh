@@ -10,7 +10,7 @@ stet new app tool empty
 cd app
 
 cat > src/main.stet <<'END'
-import fonts/glyphpack { Font, Pair }
+import fonts/glyphpack { Font, Mapping, Pair }
 
 // The prover knows little about what this returns.
 fn is_odd(number: Int) -> Bool {
@@ -35,6 +35,12 @@ fn main() {
   font = Font<Glyph>.open(glyphpack.pack([glyph], [Pair { left: 0, right: 0, value: -70 }]).bytes)
   Console.print("{font.glyph(0) == glyph} {font.kerning(0, 0) == -70}")
   _ = glyphpack.pack_rows<Glyph>([List.filled(11, 0)]) catch refusals { Console.print("{refusals}") }
+
+  mapped = glyphpack.pack([glyph], mappings: [Mapping { code_point: 65, glyph: 0 }], fallback: 0)
+  lettered = Font<Glyph>.open(mapped.bytes)
+  scale = 2 + Env.args().size
+  line = lettered.set_line("AB", found => found.advance * scale * scale)
+  Console.print("{lettered.glyph_id('A') == 0} {line.width}")
 }
 END
 
@@ -45,6 +51,7 @@ out/main > printed
 diff - printed <<'END'
 true true
 glyph 0: breaks the rule "is_odd(advance + step)"
+true 5328
 END
 
 # A type whose range can't be read really stops the build, and the message names its field.
