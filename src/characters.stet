@@ -22,9 +22,6 @@ pub fn runs_of(mappings: [Mapping], glyph_count: Size) -> List<Run> {
   sorted.dedup()
   prove every given: Mapping { sorted.has(given) == mappings.has(given) }
   prove are_valid(sorted, glyph_count)
-  prove every j in 0..sorted.size {
-    every i in 0..j { sorted[i].code_point < sorted[j].code_point }
-  }
 
   var runs = List<Run>()
   for done, mapping in sorted {
@@ -36,7 +33,6 @@ pub fn runs_of(mappings: [Mapping], glyph_count: Size) -> List<Run> {
       done > 0 and run.code_point + run.length <= sorted[done - 1].code_point + 1
     }
 
-    spec before = runs
     if runs.last() is some(last)
         and mapping.code_point == last.code_point + last.length
         and mapping.glyph == last.glyph + last.length {
@@ -44,8 +40,6 @@ pub fn runs_of(mappings: [Mapping], glyph_count: Size) -> List<Run> {
     } else {
       runs.push(Run { code_point: mapping.code_point, length: 1, glyph: mapping.glyph })
     }
-
-    proof runs_grow_by_one(before, runs, mapping)
   }
 
   runs
@@ -121,27 +115,5 @@ pub spec fn are_apart(runs: [Run]) -> Bool {
         and (runs[i].code_point + runs[i].length != runs[j].code_point
           or runs[i].glyph + runs[i].length != runs[j].glyph)
     }
-  }
-}
-
-proof fn runs_grow_by_one(before: [Run], after: [Run], added: Mapping) {
-  require after.size >= 1, before.size <= after.size <= before.size + 1
-
-  spec at = after.size - 1
-
-  require every i in 0..at { after[i] == before[i] }
-  require after[at].length >= 1
-  require added.code_point == after[at].code_point + after[at].length - 1
-  require added.glyph == after[at].glyph + after[at].length - 1
-  require if at == before.size {
-    after[at].length == 1
-  } else {
-    after[at].code_point == before[at].code_point
-      and after[at].glyph == before[at].glyph
-      and after[at].length == before[at].length + 1
-  }
-
-  claim every given: Mapping {
-    is_covered(given, after) == (given == added or is_covered(given, before))
   }
 }

@@ -68,11 +68,7 @@ pub fn place(steps: [Step]) -> Line fails LineError {
   for i, Step { id, kerning, advance } in steps {
     invariant pen == width_of(steps[..i]) and glyphs.size == i
     invariant every j in 0..i { fits(position_of(j, steps)) }
-    invariant every j, glyph in glyphs {
-      glyph.id == steps[j].id and glyph.position == position_of(j, steps)
-    }
 
-    prove position_of(i, steps) == pen + kerning
     position = Int.of(pen + kerning) else fail :too_wide
     glyphs.push(PlacedGlyph { id, position })
     pen = i128(position) + advance

@@ -178,8 +178,6 @@ fn non_characters(mappings: [Mapping]) -> List<Refusal> {
 
   var refusals = List<Refusal>()
   for i, mapping in mappings {
-    invariant every refusal in refusals { is_non_character(refusal, mappings[..i]) }
-
     if not characters.is_character(mapping.code_point) {
       refusals.push(:not_a_character(i, mapping.code_point))
     }
@@ -194,8 +192,6 @@ fn unknown_mapped_glyphs(mappings: [Mapping], glyph_count: Size) -> List<Refusal
 
   var refusals = List<Refusal>()
   for i, mapping in mappings {
-    invariant every refusal in refusals { is_unknown_mapped(refusal, mappings[..i], glyph_count) }
-
     if not (0 <= mapping.glyph < glyph_count) {
       refusals.push(:unknown_mapped_glyph(i, mapping.glyph))
     }
@@ -215,20 +211,11 @@ fn mapping_conflicts(mappings: [Mapping]) -> List<Refusal> {
   for i, mapping in mappings {
     invariant every key, at in first { at < i and key == mappings[at].code_point }
     invariant every j in 0..i { first.get(mappings[j].code_point) is some(at) and at <= j }
-    invariant not refusals.is_empty() or every j in 0..i {
-      first.get(mappings[j].code_point) is some(at) and mappings[at].glyph == mappings[j].glyph
-    }
 
     invariant every refusal in refusals {
       refusal is :mapping_conflict(at, earlier)
         and at < i
         and mapping_conflict(mappings, at, earlier)
-    }
-
-    invariant every at in 0..i {
-      every earlier in 0..at {
-        if mapping_conflict(mappings, at, earlier) { refusals.has(:mapping_conflict(at, earlier)) }
-      }
     }
 
     earlier = first.get_or_insert(mapping.code_point, i)

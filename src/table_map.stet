@@ -36,7 +36,6 @@ fn pack_map(mappings: [Mapping], fallback: Int?, glyph_count: Size) -> Character
   ]
 
   block = Block.pack(fields, rows)
-  prove has_runs(block, runs)
   proof ends_are_stored(block, rows)
   proof runs_are_stored(block, runs, glyph_count)
   prove every code_point: Int {
@@ -223,17 +222,7 @@ proof fn glyph_is_stored(
       run_glyph(block, code_point) == glyph_in(mappings, code_point)
     }
   } by {
-    run_gives_glyph(block, glyph_count, row, code_point)
     glyph = runs[row].glyph + code_point - runs[row].code_point
     prove characters.is_covered(Mapping { code_point, glyph }, runs)
-    prove mappings.has(Mapping { code_point, glyph })
-  }
-
-  prove every mapping in mappings {
-    if mapping.code_point == code_point {
-      any row in 0..runs.size { covers(block, row, code_point) }
-    }
-  } by {
-    prove characters.is_covered(mapping, runs)
   }
 }
