@@ -1,7 +1,8 @@
 # Notes
 
 ## Open questions
-- Does "programs that call the package as they do today still build" cover one that lists every case of `Refusal`, or every field of `Layout`? The new refusals and `characters` have to go in those types, and Stet then asks such a `match` for an `else`, and such a pattern for a `..`. I took it to mean calls, which all still build, as does making a `Layout`. `Damaged` has no new cases, so a `match` on it still builds too.
+- Is a correction meant to change just its own two glyphs, when they share a row with others? The ticket has it replace, add or take out a row, but a row belongs to two classes, so that would change other pairs' kerning (rule 4), or leave alike glyphs apart (rule 5). I kept those rules. So one correction may add or take out several rows, or none.
+- Should correcting have a limit on a table's size? Any change gives each glyph at least a bit for its class. If a record takes no bits, a few forged bytes can say that there are 2^56 glyphs. They open, but correcting them runs out of memory. The ticket gives no limit or refusal for that, so I added none, and took rule 6 to be about opening and reading.
 
 ## Rules that must always hold
 1. If my type builds, each field takes the fewest bits that hold every value in its declared range. That's the range from the conditions that README.md says are read, and any other condition saves no bits.
@@ -13,6 +14,8 @@
 7. Each character that I map gives exactly its glyph, and every other gives none.
 8. A line's positions and width are exactly the sums of the advances and kerning that I packed, never wrapped or clipped.
 9. No bytes that open make a character give a glyph which the font lacks, or crash the setting of a line.
+10. A corrected table always opens, and each pair that I corrected has exactly the value that I gave.
+11. In a corrected table, every glyph's metrics, every character's glyph and the fallback are as they were.
 
 ## Other rules
 - A font with any refusal gets no table, since leaving out a glyph or a pair would change ids or kerning.
@@ -34,3 +37,7 @@
 - A map is damaged if a run is empty, overlaps another, is out of order or covers a number that isn't a character, or if it or the fallback names a glyph which the font lacks. That's reported as a value out of range, in `code_point`, `length`, `glyph` or `fallback`. A map that only has more runs than it needs still opens.
 - A line with a character that can't be set fails for that, even if it's too wide before it gets there.
 - A line is only too wide if a position or its width doesn't fit an Int. A position plus an advance may be outside that, if kerning brings the next position back.
+- A correction only changes the kerning of its own two glyphs. Classes are then merged and numbered again, so a table that the package packed becomes just what packing the corrected pairs would give.
+- Corrections are only checked against one another and the font's glyphs, so one never conflicts with the value that it replaces.
+- Correcting a table from another writer merges its classes and narrows its kerning, even if no value changes. Its metrics and its map are copied as they are.
+- Calls that build today have to keep building. A program that lists every case of `Refusal`, or every field of `Layout`, may need a change when one is added.
