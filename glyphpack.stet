@@ -158,6 +158,12 @@ pub fn Font.glyph_id(self, character: Char) -> Int? {
   @table.glyph_id(character)
 }
 
+// Returns a new table, in which each of these pairs has the given value in place of its old one.
+// Every other pair keeps its kerning, even if it shared their classes.
+pub fn Font.correct(self, corrections: [Pair]) -> Packed fails Refusals {
+  packing.correct(@table, corrections)
+}
+
 // Returns a glyph and a pen position for each code point of the text, and the line's width.
 // `advance_of` gets the advance from a glyph's record.
 pub fn Font.set_line(self, text: Str, advance_of: pure fn(G) -> Int) -> Line fails LineError {

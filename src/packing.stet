@@ -1,5 +1,5 @@
-// Packs a font, or refuses it. Nothing here depends on the glyph's type, so what's proved holds for
-// any fields.
+// Packs or corrects a font, or refuses it. Nothing here depends on the glyph's type, so what's
+// proved holds for any fields.
 
 must only panic explicitly
 
@@ -59,6 +59,14 @@ pub fn pack(
   proof format.font_is_as_written(table, packed.layout, fields, rows, pairs)
   proof format.map_is_as_written(table, packed.layout, mappings, fallback)
   packed
+}
+
+pub fn correct(table: Table, corrections: [Pair]) -> Packed fails Refusals {
+  refusals = refusal.of_pairs(corrections, table.metrics.row_count)
+  if not refusals.is_empty() { fail Refusals { all: refusals } }
+
+  corrected = table.corrected(corrections)
+  Packed { bytes: corrected.encode(), layout: layout.of(corrected) }
 }
 
 // Whether this is a table of just these glyphs, pairs and mappings, both to this package's reader

@@ -2,12 +2,13 @@
 
 must only panic explicitly
 
-part table_bytes, table_map, table_size
+part table_bytes, table_correction, table_map, table_size
 
 import cursor
 import leb128
 import ./block { Block, fits }
 import ./characters { Mapping, Run, glyph_in }
+import ./correction
 import ./damage { Damaged }
 import ./field { Field }
 import ./kerning { Pair, are_consistent, are_known, kerning_in }

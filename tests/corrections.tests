@@ -1,0 +1,94 @@
+import glyphpack { Font, Packed, pack }
+import ./sample { Glyph, glyphs_of, mappings_of, open, pairs_of }
+
+// The glyphs are A, V, T and o.
+const glyphs = glyphs_of([667, 667, 611, 556])
+const pairs = pairs_of([(0, 1, -70), (1, 0, -80), (2, 3, -120), (3, 2, -40)])
+const mappings = mappings_of([(65, 0), (86, 1), (84, 2), (111, 3)])
+
+fn original() -> Packed { pack(glyphs, pairs, mappings) }
+
+fn correct(packed: Packed, corrections: [(Int, Int, Int)]) -> Packed {
+  open(packed).correct(pairs_of(corrections))
+}
+
+// Returns the positions and the width.
+fn set(packed: Packed, text: Str) -> (List<Int>, Int) {
+  line = open(packed).set_line(text, glyph => glyph.advance)
+  (line.glyphs.map(glyph => glyph.position), line.width)
+}
+
+// Returns kerning's lowest value, its highest and its width.
+fn kerning_field(packed: Packed) -> (Int, Int, Int) {
+  field = packed.layout.pairs.columns[2].field
+  (field.low, field.high, field.width())
+}
+
+test "a correction takes the old value's place, and can be undone" {
+  font = open(original())
+  packed = font.correct(pairs_of([(0, 1, -55)]))
+  expect set(packed, "AVA") == ([0, 612, 1199], 1866)
+  expect packed.layout.pairs.row_count == 4 and packed.bytes.size == original().bytes.size
+  expect font.kerning(0, 1) == -70
+  expect correct(packed, [(0, 1, -70)]).bytes == original().bytes
+}
+
+test "a pair that had no kerning gets a row" {
+  packed = correct(original(), [(0, 2, -60)])
+  expect packed.layout.pairs.row_count == 5
+  expect set(packed, "ATo") == ([0, 607, 1098], 1654)
+}
+
+test "a 0 takes a pair's row out, and narrows the kerning" {
+  packed = correct(original(), [(2, 3, 0)])
+  expect packed.layout.pairs.row_count == 3
+  expect kerning_field(original()) == (-120, -40, 7) and kerning_field(packed) == (-80, -40, 6)
+  expect set(packed, "To") == ([0, 611], 1167)
+}
+
+test "kerning widens to hold any Int" {
+  packed = correct(original(), [(0, 1, -1000)])
+  expect kerning_field(packed) == (-1000, -40, 10) and set(packed, "AV") == ([0, -333], 334)
+
+  lowest = (0, 1, Int.min_value())
+  highest = (1, 0, Int.max_value())
+  widest = correct(original(), [lowest, highest])
+  expect kerning_field(widest) == (Int.min_value(), Int.max_value(), 64)
+  expect open(widest).kerning(0, 1) == Int.min_value()
+  expect open(widest).kerning(1, 0) == Int.max_value()
+  expect correct(original(), [highest, lowest]) == widest
+  expect correct(original(), [lowest, highest, lowest]) == widest
+}
+
+test "corrections that change nothing give the same bytes and layout" {
+  expect correct(original(), []) == original()
+  expect correct(original(), [(0, 1, -70)]) == original()
+  expect correct(original(), [(0, 3, 0)]) == original()
+  expect correct(pack(glyphs_of([])), []) == pack(glyphs_of([]))
+}
+
+test "corrections are refused as pairs are, by their own positions" {
+  corrections = [(0, 4, -10), (0, 1, -55), (0, 1, -55), (0, 1, -60), (-1, 2, 5)]
+  expect correct(original(), corrections) fails glyphpack.Refusals { all }
+    and all.map(refusal => "{refusal}") == [
+      "pair 0: there's no glyph 4",
+      "pair 4: there's no glyph -1",
+      "pair 3: pair 1 gives the same glyphs another value",
+    ]
+}
+
+test "a corrected font keeps its fallback, or its lack of a map" {
+  packed = correct(pack(glyphs, pairs, mappings, fallback: 3), [(3, 2, -15)])
+  expect open(packed).glyph_id('?') is none
+  expect open(packed).set_line("?T", glyph => glyph.advance).glyphs.map(glyph => glyph.id) == [3, 2]
+  expect set(packed, "?T") == ([0, 541], 1152)
+
+  unmapped = correct(pack(glyphs, pairs), [(3, 2, -15)])
+  expect unmapped.bytes.starts_with("GMT1") and unmapped.layout.characters is none
+}
+
+test "a font of 65,535 glyphs is corrected without trying every two of them" {
+  chain = pairs_of(List.filled_by(65_534, id => (id, id + 1, -10)))
+  packed = correct(pack(glyphs_of(List.filled(65_535, 500)), chain), [(100, 101, -25)])
+  expect open(packed).kerning(100, 101) == -25 and packed.layout.pairs.row_count == 65_534
+}
