@@ -1,4 +1,4 @@
-import glyphpack { Font, Packed, pack }
+import glyphpack { Font, Packed, Pair, Refusals, pack }
 import ./sample { Glyph, glyphs_of, mappings_of, open, pairs_of }
 
 // The glyphs are A, V, T and o.
@@ -69,7 +69,7 @@ test "corrections that change nothing give the same bytes and layout" {
 
 test "corrections are refused as pairs are, by their own positions" {
   corrections = [(0, 4, -10), (0, 1, -55), (0, 1, -55), (0, 1, -60), (-1, 2, 5)]
-  expect correct(original(), corrections) fails glyphpack.Refusals { all }
+  expect correct(original(), corrections) fails Refusals { all }
     and all.map(refusal => "{refusal}") == [
       "pair 0: there's no glyph 4",
       "pair 4: there's no glyph -1",
@@ -91,4 +91,61 @@ test "a font of 65,535 glyphs is corrected without trying every two of them" {
   chain = pairs_of(List.filled_by(65_534, id => (id, id + 1, -10)))
   packed = correct(pack(glyphs_of(List.filled(65_535, 500)), chain), [(100, 101, -25)])
   expect open(packed).kerning(100, 101) == -25 and packed.layout.pairs.row_count == 65_534
+}
+
+test "correcting a pair leaves the rest of its classes alone" {
+  // A and Á are 2 and 5, and V and W are 3 and 4.
+  shared = pack(sample.glyphs, sample.pairs, sample.mappings)
+  value = each(-55, 0)
+  packed = correct(shared, [(5, 3, value)])
+  expect [(5, 3), (5, 4), (2, 3), (2, 4)].map(((left, right)) => open(packed).kerning(left, right))
+    == [value, -70, -70, -70]
+  expect correct(packed, [(5, 3, -70)]) == shared
+  expect correct(shared, [(5, 3, -70)]) == shared
+}
+
+test "glyphs that come to kern alike share a class" {
+  packed = correct(original(), [(2, 3, 0), (2, 1, -70)])
+  expect packed.layout.pairs.row_count == 3
+  expect packed
+    == pack(glyphs, pairs_of([(0, 1, -70), (1, 0, -80), (2, 1, -70), (3, 2, -40)]), mappings)
+}
+
+// The font lacks the first and the last of these.
+type Id = Int where -1 <= it <= 4
+type Value = Int where -1 <= it <= 1
+
+test "corrections are refused just when packing would refuse them" (given: List<(Id, Id, Value)>) {
+  corrections = given.map(((left, right, value)) => Pair { left, right, value })
+  _ = pack(glyphs, corrections) catch expected {
+    expect open(original()).correct(corrections) fails Refusals(found) and found == expected
+    return
+  }
+
+  expect open(original()).correct(corrections) succeeds
+}
+
+test "a table with any one bit flipped is refused, or is corrected and otherwise reads the same" {
+  bytes = pack(sample.glyphs, sample.pairs, sample.mappings, fallback: 0).bytes
+  var opened = 0
+  for bit in 0..8 * bytes.size {
+    var damaged = copy bytes
+    damaged[bit / 8] ^= u8(1) << (bit % 8)
+    before = Font<Glyph>.open(damaged) catch _ { continue }
+    opened += 1
+    after = open(before.correct(pairs_of([(5, 3, -55)])))
+    for left in 0..6 {
+      expect after.glyph(left) == before.glyph(left)
+      for right in 0..6 {
+        expect after.kerning(left, right)
+          == if (left, right) == (5, 3) { -55 } else { before.kerning(left, right) }
+      }
+    }
+
+    for character in "WÁVA B".chars {
+      expect after.glyph_id(character) == before.glyph_id(character)
+    }
+  }
+
+  expect opened > 0
 }

@@ -1,6 +1,6 @@
 // Compares the packed bytes with those of a slow writer that follows FORMAT.md and NOTES.md.
 
-import glyphpack { Field, Mapping, Pair, pack }
+import glyphpack { Field, Font, Mapping, Pair, pack }
 
 data Glyph { advance: Int where 0 <= it <= 1000, fixed: Int where it == -7, bearing: i32 }
 
@@ -155,4 +155,59 @@ test "so are those of a fallback whose count takes two bytes" {
   fallback = each(126, 127, 128)
   expect pack(glyphs, fallback: fallback).bytes
     == concat(["GMT2", plain_table(glyphs, [])[4..], plain_map([], fallback)])
+}
+
+fn listed(kerning: Map<(Id, Id), Amount>) -> List<Pair> {
+  kerning.map(((left, right), amount) => Pair { left, right, value: amounts[amount] })
+}
+
+test "a corrected table's bytes are a plain writer's, however the corrections are listed" (
+  glyphs: [Glyph; 5],
+  kerning: Map<(Id, Id), Amount>,
+  rounds: List<Map<(Id, Id), Amount>>,
+) {
+  var pairs = listed(kerning), bytes = pack(glyphs, pairs).bytes
+  for round in rounds {
+    font = Font<Glyph>.open(bytes)
+    corrections = listed(round)
+    bytes = font.correct(corrections).bytes
+
+    // The plain writer keeps a pair's last value.
+    pairs += corrections
+    expect bytes == plain_table(glyphs, pairs)
+    expect font.correct(corrections.reversed() + corrections).bytes == bytes
+  }
+}
+
+// Returns a table with any rows as its classes and pairs, as another writer might make.
+fn foreign_table(glyphs: [Glyph], classes: [List<Int>], pairs: [List<Int>]) -> List<u8> {
+  own = pack(glyphs)
+  any_int = Field { name: "", low: Int.min_value(), high: Int.max_value() }
+  concat([
+    own.bytes[..own.layout.metrics.end],
+    plain_block([any_int, any_int], classes),
+    plain_block([any_int, any_int, any_int], pairs.sorted()),
+  ])
+}
+
+test "so are those of a table with any class numbers, and rows that are 0 or have no glyphs" (
+  glyphs: [Glyph; 5],
+  classes: [(Amount, Amount); 5],
+  stored: Map<(Amount, Amount), Amount>,
+  given: Map<(Id, Id), Amount>,
+) {
+  font = Font<Glyph>.open(
+    foreign_table(
+      glyphs,
+      classes.map(((left, right)) => [amounts[left], amounts[right]].list()),
+      stored.map(((left, right), value) => [amounts[left], amounts[right], amounts[value]].list()),
+    )
+  )
+
+  pairs = List.filled_by(25, i => {
+    (left, right) = (i / 5, i % 5)
+    Pair { left, right, value: amounts[stored.get((classes[left].0, classes[right].1)) else 0] }
+  })
+
+  expect font.correct(listed(given)).bytes == plain_table(glyphs, pairs + listed(given))
 }
