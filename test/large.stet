@@ -1,4 +1,4 @@
-// Packs fonts of a real size, and reads all that they list back.
+// Packs fonts of a real size, reads all that they list back, and corrects them.
 
 import glyphpack { Font, Mapping, Pair }
 
@@ -46,6 +46,25 @@ fn check(name: Str, glyph_count: Size, pairs: [Pair], class_pairs: Int) {
   Console.print(
     "  pack {packed_at - start}, open {opened_at - packed_at}, all pairs {kerned_at - opened_at}"
   )
+
+  for count in [1, 1000, pairs.size] { check_corrections(font, glyphs, pairs, count) }
+}
+
+// Changes `count` pairs from all over the list, which has to give what packing it again does.
+fn check_corrections(font: Font<Glyph>, glyphs: [Glyph], pairs: [Pair], count: Size) {
+  var changed = copy pairs, corrections = List<Pair>()
+  for i in 0..count {
+    edit pair = changed[i * 7919 % pairs.size]
+    pair.value = i % 300 - 150
+    corrections.push(pair)
+  }
+
+  start = Clock.monotonic()
+  corrected = font.correct(corrections)
+  Console.print("  correct {count.with_noun("pair", "pairs")} {Clock.monotonic() - start}")
+  if corrected != glyphpack.pack(glyphs, changed) {
+    panic("{count} corrections: {corrected.layout}")
+  }
 }
 
 // Maps every character there is, to glyphs that go up by `step`, and sets them all as one line.

@@ -93,6 +93,16 @@ test "a font of 65,535 glyphs is corrected without trying every two of them" {
   expect open(packed).kerning(100, 101) == -25 and packed.layout.pairs.row_count == 65_534
 }
 
+test "so is one whose only row stands for four billion pairs" {
+  // These three fields take no bits. The one row gives -10 to class 0 with class 0.
+  row: List<u8> = [3, 0, 0, 0, 0, 0, 0, 0, 0x76, 0x76, 1]
+  plain = pack(glyphs_of(List.filled(65_535, 500)))
+  font = Font<Glyph>.open(plain.bytes[..plain.layout.classes.end] + row)
+  packed = font.correct(pairs_of([(100, 101, -25)]))
+  expect packed.layout.pairs.row_count == 4
+  expect open(packed).kerning(100, 101) == -25 and open(packed).kerning(100, 65_534) == -10
+}
+
 test "correcting a pair leaves the rest of its classes alone" {
   // A and Á are 2 and 5, and V and W are 3 and 4.
   shared = pack(sample.glyphs, sample.pairs, sample.mappings)
