@@ -161,6 +161,10 @@ pub fn Font.glyph_id(self, character: Char) -> Int? {
 // Returns a new table, in which each of these pairs has the given value in place of its old one.
 // Every other pair keeps its kerning, even if it shared their classes.
 pub fn Font.correct(self, corrections: [Pair]) -> Packed fails Refusals {
+  claim succeeds == (are_known(corrections, @glyph_count()) and are_consistent(corrections))
+  claim if succeeds { packing.is_correction_of(result, @table, corrections) }
+  claim if fails Refusals { all } { refusal.is_report_of_pairs(all, corrections, @glyph_count()) }
+
   packing.correct(@table, corrections)
 }
 

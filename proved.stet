@@ -201,6 +201,77 @@ pub proof fn packed_glyphs_map<G: Metrics>(
   }
 }
 
+// A pair that was corrected has exactly the value that was given.
+pub proof fn corrections_are_kept<G: Metrics>(before: Font<G>, corrections: [Pair], pair: Pair) {
+  require corrections.has(pair)
+
+  claim if before.correct(corrections) returns packed and Font<G>.open(packed.bytes) returns after {
+    after.kerning(pair.left, pair.right) == pair.value
+  }
+}
+
+// Two glyphs that no correction names keep their kerning, whichever classes they shared.
+pub proof fn corrections_do_not_spread<G: Metrics>(
+  before: Font<G>,
+  corrections: [Pair],
+  left: Int,
+  right: Int,
+) {
+  require every pair in corrections { pair.left != left or pair.right != right }
+
+  claim if before.correct(corrections) returns packed and Font<G>.open(packed.bytes) returns after {
+    after.kerning(left, right) == before.kerning(left, right)
+  }
+}
+
+pub proof fn corrections_keep_glyphs<G: Metrics>(
+  before: Font<G>,
+  corrections: [Pair],
+  id: Int,
+  character: Char,
+) {
+  claim if before.correct(corrections) returns packed and Font<G>.open(packed.bytes) returns after {
+    after.glyph_count() == before.glyph_count()
+      and after.glyph_id(character) == before.glyph_id(character)
+  }
+
+  claim if before.correct(corrections) returns packed and Font<G>.open(packed.bytes) returns after {
+    if before.glyph(id) returns was and after.glyph(id) returns now { identical(now, was) }
+  }
+}
+
+// Whatever bytes were opened, a corrected table opens too, and has the same fallback. The first
+// claim can't say `succeeds`, since a condition of the type might panic.
+pub proof fn corrected_fonts_open<G: Metrics>(bytes: [u8], corrections: [Pair]) {
+  claim if Font<G>.open(bytes) returns before and before.correct(corrections) returns packed {
+    not (Font<G>.open(packed.bytes) fails)
+  }
+
+  claim if Font<G>.open(bytes) returns before and before.correct(corrections) returns packed {
+    Table.decode(packed.bytes).fallback() == Table.decode(bytes).fallback()
+  }
+
+  if Font<G>.open(bytes) returns before
+      and before.correct(corrections) returns packed
+      and Table.decode(bytes) returns table {
+    correction_decodes(packed, table, corrections)
+    if Table.decode(packed.bytes) returns corrected { glyphs_are_kept<G>(table, corrected) }
+  }
+}
+
+proof fn correction_decodes(packed: glyphpack.Packed, before: Table, corrections: [Pair]) {
+  require packing.is_correction_of(packed, before, corrections)
+
+  claim Table.decode(packed.bytes) returns after and after.is_correction_of(before, corrections)
+}
+
+proof fn glyphs_are_kept<G: Metrics>(before: Table, after: Table) {
+  require after.metrics == before.metrics, rules.is_table_of<G>(before)
+
+  claim every id: Int { after.row(id) == before.row(id) }
+  claim rules.is_table_of<G>(after)
+}
+
 // Code that goes through a type's parts can only be proved for a particular type. So this one has a
 // part of each kind, and a range in each form that README.md lists.
 const em = 1000
@@ -299,6 +370,13 @@ pub fn read_sample(bytes: [u8], id: Int) -> Sample? {
   claim terminates
 
   Font<Sample>.open(bytes).glyph(id)
+}
+
+pub fn correct_sample(bytes: [u8], corrections: [Pair]) -> glyphpack.Packed {
+  claim never panics
+  claim terminates
+
+  Font<Sample>.open(bytes).correct(corrections)
 }
 
 fn advance_of(glyph: Sample) -> Int { glyph.advance }

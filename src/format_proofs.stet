@@ -38,6 +38,39 @@ pub proof fn map_is_as_written(table: Table, layout: Layout, mappings: [Mapping]
   blocks_are_as_written(table, layout, bytes)
 }
 
+pub proof fn table_is_as_written(table: Table, layout: Layout) {
+  require layout.describes(table), table.is_standard(), table.has_compact_kerning()
+
+  spec bytes = table.encoding()
+
+  claim reads_as(bytes, layout, table)
+
+  blocks_are_as_written(table, layout, bytes)
+  pairs_are_sorted(table, layout.pairs, bytes)
+  prove every left in 0..table.metrics.row_count {
+    every right in 0..table.metrics.row_count {
+      kerns(bytes, layout, left, right, table.stored_kerning(left, right))
+    }
+  } by {
+    kerning_is_found(table, layout, bytes, left, right)
+  }
+}
+
+// Whether a renderer that goes by FORMAT.md finds this table's rows, kerning and runs.
+pub spec fn reads_as(bytes: [u8], layout: Layout, table: Table) -> Bool {
+  opaque
+  is_table(bytes, layout)
+    and has_values(bytes, layout.metrics, table.metrics)
+    and (if table.map is some(map) {
+      layout.characters is some(runs) and has_values(bytes, runs, map.runs)
+    })
+    and every left in 0..table.metrics.row_count {
+      every right in 0..table.metrics.row_count {
+        kerns(bytes, layout, left, right, table.stored_kerning(left, right))
+      }
+    }
+}
+
 proof fn blocks_are_as_written(table: Table, layout: Layout, bytes: [u8]) {
   require bytes == table.encoding(), layout.describes(table), table.is_standard()
 

@@ -62,11 +62,23 @@ pub fn pack(
 }
 
 pub fn correct(table: Table, corrections: [Pair]) -> Packed fails Refusals {
+  claim succeeds
+    == (are_known(corrections, table.metrics.row_count) and are_consistent(corrections))
+  claim if succeeds { is_correction_of(result, table, corrections) }
+  claim if fails Refusals { all } {
+    refusal.is_report_of_pairs(all, corrections, table.metrics.row_count)
+  }
+
   refusals = refusal.of_pairs(corrections, table.metrics.row_count)
   if not refusals.is_empty() { fail Refusals { all: refusals } }
 
   corrected = table.corrected(corrections)
-  Packed { bytes: corrected.encode(), layout: layout.of(corrected) }
+  packed = Packed { bytes: corrected.encode(), layout: layout.of(corrected) }
+  prove if table.is_standard() { format.reads_as(packed.bytes, packed.layout, corrected) } by {
+    format.table_is_as_written(corrected, packed.layout)
+  }
+
+  packed
 }
 
 // Whether this is a table of just these glyphs, pairs and mappings, both to this package's reader
@@ -91,4 +103,16 @@ pub spec fn is_packing_of(
         and table.is_merged(pairs)
         and table.is_compact()
     }
+}
+
+// Whether this is `before` with just these corrections. It's as FORMAT.md says if `before` was.
+pub spec fn is_correction_of(packed: Packed, before: Table, corrections: [Pair]) -> Bool {
+  any table: Table {
+    packed.bytes == table.encoding()
+      and packed.layout.describes(table)
+      and table.is_correction_of(before, corrections)
+      and table.has_fewest_classes()
+      and table.has_compact_kerning()
+      and if before.is_standard() { format.reads_as(packed.bytes, packed.layout, table) }
+  }
 }

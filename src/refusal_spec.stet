@@ -25,6 +25,14 @@ pub spec fn is_report(
     }
 }
 
+// Whether the list is right for pairs that are given by themselves, as corrections are.
+pub spec fn is_report_of_pairs(all: [Refusal], pairs: [Pair], glyph_count: Int) -> Bool {
+  are_in_order(all)
+    and names_each_unknown(all, pairs, glyph_count)
+    and names_each_conflict(all, pairs)
+    and every refusal in all { is_true_of_pairs(refusal, pairs, glyph_count) }
+}
+
 pub spec fn are_in_order(refusals: [Refusal]) -> Bool {
   every j in 0..refusals.size {
     every i in 0..j { place(refusals[i]) <= place(refusals[j]) }

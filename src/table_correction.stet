@@ -6,6 +6,10 @@ part of table
 pub fn Table.corrected(self, corrections: [Pair]) -> Table {
   proved require are_known(corrections, @metrics.row_count) and are_consistent(corrections)
 
+  claim result.is_correction_of(self, corrections)
+  claim result.has_fewest_classes() and result.has_compact_kerning()
+  claim if @is_standard() { result.is_standard() }
+
   merged = correction.apply(
     unpack_classes(@classes, left_column),
     unpack_classes(@classes, right_column),
@@ -13,24 +17,79 @@ pub fn Table.corrected(self, corrections: [Pair]) -> Table {
     corrections,
   )
 
-  Table {
+  table = Table {
     ..self,
     classes: pack_classes(merged.left, merged.right),
     pairs: pack_pairs(merged.pairs),
   }
+
+  proof merged_classes_are_fewest(table, merged)
+  table
 }
 
 fn unpack_classes(classes: Block, column: Size) -> List<Int> {
   require column < classes.fields.size
 
+  claim result.size == classes.row_count
+  claim every glyph, class in result { class == classes.value(glyph, column) }
+
   List.filled_by(classes.row_count, glyph => classes.get(glyph, column))
 }
 
 fn unpack_pairs(pairs: Block) -> List<Pair> {
-  require pairs.fields.size == 3
+  proved require pairs.fields.size == 3 and is_ascending(pairs)
+
+  claim are_consistent(result)
+  claim every left: Int {
+    every right: Int {
+      kerning_in(result, left, right) == class_kerning(pairs, left, right)
+    }
+  }
 
   List.filled_by(pairs.row_count, row => {
     (left, right) = read_key(pairs, row)
     Pair { left, right, value: pairs.get(row, value_column) }
   })
+}
+
+// Whether the corrected pairs have their new values, and nothing else has changed.
+pub spec fn Table.is_correction_of(self, before: Table, corrections: [Pair]) -> Bool {
+  @metrics == before.metrics and @map == before.map and every left in 0..@metrics.row_count {
+    every right in 0..@metrics.row_count {
+      @stored_kerning(left, right)
+        == correction.value_after(corrections, left, right, before.stored_kerning(left, right))
+    }
+  }
+}
+
+// Whether any two glyphs share a class on a side, or else kern differently there with some glyph.
+pub spec fn Table.has_fewest_classes(self) -> Bool {
+  opaque
+  count = @metrics.row_count
+  every a in 0..count {
+    every b in 0..count {
+      (@classes.value(a, left_column) == @classes.value(b, left_column)
+          or any other in 0..count { @stored_kerning(a, other) != @stored_kerning(b, other) })
+        and (@classes.value(a, right_column) == @classes.value(b, right_column)
+          or any other in 0..count { @stored_kerning(other, a) != @stored_kerning(other, b) })
+    }
+  }
+}
+
+proof fn merged_classes_are_fewest(table: Table, merged: kerning.Classes) {
+  spec count = table.metrics.row_count
+
+  require correction.is_merged(merged), merged.left.size == count, merged.right.size == count
+  require every glyph in 0..count {
+    table.classes.value(glyph, left_column) == merged.left[glyph]
+      and table.classes.value(glyph, right_column) == merged.right[glyph]
+  }
+
+  require every a in 0..count {
+    every b in 0..count {
+      table.stored_kerning(a, b) == kerning_in(merged.pairs, merged.left[a], merged.right[b])
+    }
+  }
+
+  claim table.has_fewest_classes()
 }

@@ -2,15 +2,18 @@
 
 part of table
 
-// Whether classes, kerning and runs waste nothing. No class number is skipped, no pair is 0 or
-// names a class that has no glyphs, no two runs could be one, and no range is wider than its values
-// need.
+// Whether classes, kerning and runs waste nothing.
 pub spec fn Table.is_compact(self) -> Bool {
+  @has_compact_kerning() and if @map is some(map) { map.is_compact() }
+}
+
+// Whether no class number is skipped, no pair is 0 or names a class that has no glyphs, and no
+// range is wider than its values need.
+pub spec fn Table.has_compact_kerning(self) -> Bool {
   is_numbered(@classes, left_column)
     and is_numbered(@classes, right_column)
     and is_tight(@classes)
     and is_tight(@pairs)
-    and (if @map is some(map) { map.is_compact() })
     and every row in 0..@pairs.row_count {
       @pairs.value(row, value_column) != 0
         and has_value(@classes, left_column, @pairs.value(row, left_column))

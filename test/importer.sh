@@ -41,6 +41,9 @@ fn main() {
   scale = 2 + Env.args().size
   line = lettered.set_line("AB", found => found.advance * scale * scale)
   Console.print("{lettered.glyph_id('A') == 0} {line.width}")
+
+  corrected = Font<Glyph>.open(lettered.correct([Pair { left: 0, right: 0, value: -55 }]).bytes)
+  Console.print("{corrected.set_line("AB", found => found.advance).width}")
 }
 END
 
@@ -52,6 +55,7 @@ diff - printed <<'END'
 true true
 glyph 0: breaks the rule "is_odd(advance + step)"
 true 5328
+1277
 END
 
 # A type whose range can't be read really stops the build, and the message names its field.
