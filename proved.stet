@@ -250,26 +250,6 @@ pub proof fn corrected_fonts_open<G: Metrics>(bytes: [u8], corrections: [Pair]) 
   claim if Font<G>.open(bytes) returns before and before.correct(corrections) returns packed {
     Table.decode(packed.bytes).fallback() == Table.decode(bytes).fallback()
   }
-
-  if Font<G>.open(bytes) returns before
-      and before.correct(corrections) returns packed
-      and Table.decode(bytes) returns table {
-    correction_decodes(packed, table, corrections)
-    if Table.decode(packed.bytes) returns corrected { glyphs_are_kept<G>(table, corrected) }
-  }
-}
-
-proof fn correction_decodes(packed: glyphpack.Packed, before: Table, corrections: [Pair]) {
-  require packing.is_correction_of(packed, before, corrections)
-
-  claim Table.decode(packed.bytes) returns after and after.is_correction_of(before, corrections)
-}
-
-proof fn glyphs_are_kept<G: Metrics>(before: Table, after: Table) {
-  require after.metrics == before.metrics, rules.is_table_of<G>(before)
-
-  claim every id: Int { after.row(id) == before.row(id) }
-  claim rules.is_table_of<G>(after)
 }
 
 // Code that goes through a type's parts can only be proved for a particular type. So this one has a

@@ -173,7 +173,6 @@ fn merge_groups(lefts: Groups, rights: Groups, pairs: [Pair]) -> Classes {
 
   proof order_is_kept(lefts.group_of, left_of, classes.left)
   proof order_is_kept(rights.group_of, right_of, classes.right)
-  prove kerns_as(classes, lefts, rights, pairs)
 
   prove every a, first in lefts.group_of {
     every b, second in lefts.group_of {

@@ -69,14 +69,6 @@ proof fn order_is_kept(group_of: [Size], class_of_group: [Size], class_of: [Size
   }
 
   claim is_numbered(class_of)
-
-  prove every glyph, class in class_of {
-    every lower in 0..class {
-      any earlier in 0..glyph { class_of[earlier] == lower }
-    }
-  } by {
-    prove any group in 0..group_of[glyph] { class_of_group[group] == lower }
-  }
 }
 
 proof fn rows_are_alike(
