@@ -53,3 +53,61 @@ data Glyph { advance: i16, kind: u8 }
 
 - **Should correcting refuse a table that's too large?** This is NOTES.md's second open question, which I tried. With `data Glyph { advance: Int where it == 600 }`, a forged table of 102 bytes says that it has 2^56 glyphs, and opens. `font.correct([])` then ends the program for lack of memory. One of 92 bytes with ten million glyphs takes 714 MB.
 - **Should a refusal always print on one line?** A test says that a log needs that. But a broken condition whose source has several lines, as the formatter gives a `match`, is printed with its line breaks.
+
+## 2027-01-07, of d35f17d
+The code is as the review above found it, so its bugs are still open, and mine are numbered after them. I looked where it didn't, from scratch programs that import the package.
+- About 150 more glyph types: with a `claim` in place of a `where`, declared in another module, with keywords for field names, and with up to 200 fields. For those with odd constant limits, I compared `pack_rows` with the type itself on every i16. All four bugs came from these types.
+- Releases of 19 importers, with boxes, claims, no fields, a font in a constant, and 64 corrections of one font by `tasks.map`. Two were refused: one with a claim that can't be tested and that a row could break, and one that says `must not panic` (see below).
+- Tables written by hand, with padded counts, ones in the filling bits, classes at Int's extremes, and 2^56 fields, pairs or runs. Each was refused, or was read and corrected rightly, apart from the names below.
+- Two to four million pairs or mappings that repeat, conflict or differ only in their high bits, and a font of five million glyphs. No call took 2 s.
+- The tests as JavaScript and as Wasm. All 144 pass in both.
+
+### Bugs, worst first
+Each `type Glyph` here also has the line `Glyph is glyphpack.Metrics { may read, build }`. The good glyphs in bugs 4 to 6 are refused by programs that pass `stet release`.
+
+**4. With a comma in a type's `claim`, a field gets another field's limit, or loses its own.**
+
+```stet
+type Glyph { advance: u16, bearing: u8 }
+  claim @advance <= 1000, @bearing <= 127
+```
+`pack([Glyph { advance: 667, bearing: 14 }])` should give a table, since the type allows that record (NOTES.md, rule 3), and the fields should be 0 to 1000 and 0 to 127 (rule 1). It fails with `glyph 0: advance is 667, outside 0 to 127`, and `bearing` gets 0 to 255. With `and` for the comma, or with two `claim` lines, which mean the same, all is right.
+
+With `claim @advance <= 1000, @bearing >= 1`, `advance` should take 10 bits, and takes 16 with no warning. `pack_rows<Glyph>([[1001, 1]])` is then refused as a broken rule of the whole record, and not as a value of `advance` (rule 3).
+
+With `claim 0 <= @advance <= 1000, 0 <= @bearing <= 127`, they should take 10 and 7 bits. The build stops instead, and says to write the limit in digits, which it already is.
+
+**5. If a `claim` names a constant that's spelled like a field, a good glyph is refused, or a range is lost.**
+
+```stet
+const em = 1000
+
+type Glyph { advance: u16, em: u16 }
+  claim 16 <= @advance <= em
+```
+In a claim, `em` is the constant and the field is `@em`, so nothing limits that field. This should either stop the build, as a constant with another name does, or let `pack([Glyph { advance: 700, em: 12 }])` give a table (rule 3). It builds, and fails with `glyph 0: em is 12, outside 16 to 65535`.
+
+With `const ascent = 800` and `type Glyph { ascent: i16 }`, `claim 0 <= @ascent <= ascent` should give 10 bits or stop the build (README.md, and rule 1). It gives 0 to 32767, in 15 bits, with no warning.
+
+**6. With `any half: u8` in the head of a claim's `if`, a good glyph is refused.**
+
+```stet
+type Glyph { advance: u16, bearing: u8 }
+  claim if any half: u8 { @advance == 2 * half } and @bearing <= 9 and @advance > 0 { @advance >= 2 }
+```
+Every record meets that claim, so `pack([Glyph { advance: 667, bearing: 14 }])` should give a table (rule 3). It fails with `glyph 0: bearing is 14, outside 0 to 9`. With `half: Int`, it packs.
+
+**7. Two conditions about just one number neither give a range nor stop the build.**
+
+```stet
+data Extent { low: i16, high: i16 }
+data Glyph { box: Extent } where 0 <= (box).low <= 900
+```
+`box.low` should take 10 bits, as it does when it's written `box.low` or `(box.low)`. Failing that, README.md's rule in bold says that the build stops. It takes 16 bits with no warning, and `pack_rows<Glyph>([[901, 0]])` is refused as a broken rule, and not as a value of `box.low`.
+
+By the same rule, `data Glyph { advance: u16 } where "{advance}".size <= 3` should stop the build, as `advance.zero_pad(1).size <= 3` does. It builds, with 16 bits.
+
+### More for the owner to decide
+- **Should opening check the names in `classes` and `pairs`?** FORMAT.md gives their fields' names and order, but a table opens whatever they're called. I wrote one whose `pairs` has `right_class` before `left_class`, and says so in its header, with -70 for glyphs 0, 1. It opens, and gives 0 for 0, 1 and -70 for 1, 0. Correcting it then writes that mistake into a table with the right names.
+- **Should more constants be read, or README.md say which aren't?** It says that a constant can be read in a condition which only compares a field with it. But `claim 0 <= @advance <= em` stops the build, where the same `where` gives 10 bits. So does `advance: Int where 0 <= it <= limits.em`, if `limits` is a constant record. That message says that `advance` has no highest value, and to give its range on the field, where it already is.
+- **Should a renderer be able to say `must not panic`?** Its release is refused, for the calls of `panic` that `font.set_line` and `font.correct` can reach, among others. `must only panic explicitly` works. README.md doesn't promise either.
