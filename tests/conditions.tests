@@ -1,0 +1,38 @@
+// Conditions whose source is easy to misread.
+
+import glyphpack { Font, Metrics, pack, pack_rows }
+
+fn ranges<G: Metrics>() -> List<(Int, Int, Int)> {
+  glyphpack.fields<G>().map(field => (field.low, field.high, Int(field.width())))
+}
+
+fn refusal<G: Metrics>(row: List<Int>) -> Text {
+  _ = pack_rows<G>([row]) catch refusals { return "{refusals}" }
+  ""
+}
+
+fn comes_back<G: Metrics + Equal + Copy>(glyph: G) -> Bool {
+  Font<G>.open(pack([glyph]).bytes).glyph(0) == glyph
+}
+
+type Highs { advance: u16, bearing: u8 }
+  claim @advance <= 1000, @bearing <= 127
+
+Highs is Metrics { may read, build }
+
+test "each part of a claim with commas limits its own field" {
+  expect ranges<Highs>() == [(0, 1000, 10), (0, 127, 7)]
+  expect comes_back(Highs { advance: 667, bearing: 14 })
+  expect refusal<Highs>([667, 128]) == "glyph 0: bearing is 128, outside 0 to 127"
+}
+
+type Opposed { advance: u16, bearing: u8 }
+  claim @advance <= 1000, @bearing >= 1
+
+Opposed is Metrics { may read, build }
+
+test "no range is lost at a claim's comma" {
+  expect ranges<Opposed>() == [(0, 1000, 10), (1, 255, 8)]
+  expect refusal<Opposed>([1001, 1]) == "glyph 0: advance is 1001, outside 0 to 1000"
+  expect refusal<Opposed>([5, 0]) == "glyph 0: bearing is 0, outside 1 to 255"
+}
