@@ -42,6 +42,7 @@ const namesakes = [
 
 const preamble = `
   import /fuzz/check { check }
+  import /src/metrics { Metrics }
 
   data Blank {}
   data Spot { x: Int }
@@ -206,8 +207,8 @@ fn Writer.part(edit self) -> Part {
   }
 }
 
-// Returns a `where` for the parts, in which the two numbers have these names.
-fn Writer.clause(edit self, parts: [Part], names: [Str; 2]) -> Text {
+// Returns a `where` or a claim for the parts, in which the two numbers have these names.
+fn Writer.clause(edit self, parts: [Part], names: [Str; 2], start: Str = " where ") -> Text {
   var text = ""
   for i, part in parts {
     joint: Text = if @is_plain {
@@ -217,10 +218,22 @@ fn Writer.clause(edit self, parts: [Part], names: [Str; 2]) -> Text {
     }
 
     source = if @rng.chance(0.2) { "({part.source})" } else { part.source }
-    text.add("{if i == 0 { " where " } else { joint }}{source}")
+    text.add("{if i == 0 { start } else { joint }}{source}")
   }
 
   text.replace("$0", names[0]).replace("$1", names[1])
+}
+
+// Declares a record whose conditions are a `where` or a claim. Each ? is where an `@` may go.
+fn Writer.record(edit self, name: Str, fields: Str, parts: [Part], names: [Str; 2]) -> Text {
+  // A claim can't have a string of several lines.
+  if @has_lines or @rng.chance(0.7) {
+    conditions = @clause(parts, names).replace("?", @pick(["", "", "@"]))
+    return "data {name} \{ {fields} \}{conditions}\n"
+  }
+
+  claims = @clause(parts, names, "\n  claim ").replace("?", "@")
+  "type {name} \{ {fields} \}{claims}\n{name} is Metrics \{ may read, build \}\n"
 }
 
 // A type, the last name that was declared in it, and the path by which a condition reaches inside.
@@ -267,7 +280,6 @@ fn Writer.glyph_type(edit self, name: Str) -> (Text, Text) {
   inner = List.filled_by(@rng.below(3), _ => @part())
   var outer = List.filled_by(1 + @rng.below(3), _ => @part())
 
-  prefix = @pick(["", "", "@"])
   var text = "type {name}A = i8{@clause(own, ["it", ""])}\n"
   var a_type = "{name}A", a_number = "#", has_own_abs = false
   if @rng.chance(0.3) {
@@ -277,18 +289,14 @@ fn Writer.glyph_type(edit self, name: Str) -> (Text, Text) {
     has_own_abs = @rng.chance(0.3)
   }
 
-  text.add("data {name}In \{ a: {a_type}, b: i8 \}")
-  text.add("{@clause(inner, [a_number.replace("#", "{prefix}a"), "{prefix}b"])}\n")
+  text.add(@record("{name}In", "a: {a_type}, b: i8", inner, [a_number.replace("#", "?a"), "?b"]))
 
   var holder = Holder { type: "{name}In", name: "{name}In" }
   for _ in 0..@rng.below(4) { holder = @wrap(holder, edit text) }
 
   // A Box or a Frozen can't have a `where`.
-  (head, root) = if not holder.is_box() and @rng.chance(0.3) {
-    ("type {name} = {holder.type}", "it{holder.path}")
-  } else {
-    ("data {name} \{ box: {holder.type} \}", "{prefix}box{holder.path}")
-  }
+  is_refined = not holder.is_box() and @rng.chance(0.3)
+  root = "{if is_refined { "it" } else { "?box" }}{holder.path}"
 
   // This looks like a range, but any value meets it.
   if has_own_abs {
@@ -296,7 +304,12 @@ fn Writer.glyph_type(edit self, name: Str) -> (Text, Text) {
     outer.push(Part { source: @chain([size, "<=", "1"]) })
   }
 
-  text.add("{head}{@clause(outer, [a_number.replace("#", "{root}.a"), "{root}.b"])}")
+  (a, b) = (a_number.replace("#", "{root}.a"), "{root}.b")
+  if is_refined {
+    text.add("type {name} = {holder.type}{@clause(outer, [a, b])}")
+  } else {
+    text.add(@record(name, "box: {holder.type}", outer, [a, b]))
+  }
 
   parts = own + inner + outer
   ranges = [0, 1].map(which => {
