@@ -37,7 +37,11 @@ pub data Number { name: Text, routes: List<Route> }
 // Stet's `abs`. An unsigned or a distinct type doesn't, so it may declare its own.
 pub data Route { path: Text = "", has_abs: Bool = false }
 
-pub fn read_limits(source: Str, scope: Scope) -> List<Finding> { scope.findings(tokens.of(source)) }
+pub fn read_limits(source: Str, scope: Scope) -> List<Finding> {
+  // The compiler splits a `where` at its commas, but a claim comes whole.
+  all = tokens.of(source)
+  split(all, [","]).flat_map(part => scope.findings(part))
+}
 
 // allow(may-not-terminate): each call has fewer tokens, and this only runs as a program is built
 fn Scope.findings(self, part: [Token]) -> List<Finding> {

@@ -36,3 +36,21 @@ test "no range is lost at a claim's comma" {
   expect refusal<Opposed>([1001, 1]) == "glyph 0: advance is 1001, outside 0 to 1000"
   expect refusal<Opposed>([5, 0]) == "glyph 0: bearing is 0, outside 1 to 255"
 }
+
+type Ends { advance: u16, bearing: u8 }
+  claim 0 <= @advance <= 1000, 0 <= @bearing <= 127
+
+Ends is Metrics { may read, build }
+
+test "chains with a comma between them are two chains" {
+  expect pack_rows<Ends>([[667, 14]]) == pack_rows<Highs>([[667, 14]])
+}
+
+type Looser { advance: u16, bearing: u8 }
+  claim @advance > 5 or @bearing > 5, min(@advance, @bearing) <= 9, @bearing <= 127, "too far"
+
+Looser is Metrics { may read, build }
+
+test "a claim's comma binds more loosely than `or`, and isn't one in a call" {
+  expect ranges<Looser>() == [(0, 65535, 16), (0, 127, 7)]
+}
