@@ -54,3 +54,32 @@ Looser is Metrics { may read, build }
 test "a claim's comma binds more loosely than `or`, and isn't one in a call" {
   expect ranges<Looser>() == [(0, 65535, 16), (0, 127, 7)]
 }
+
+data Exempt { advance: i16, kind: u8 }
+  where 0 <= advance <= 1000
+      and (match kind {
+        0 if advance > 0 => false
+        else => true
+      })
+    or kind == 9
+
+test "an `if` on an arm doesn't hide the `or` after it" {
+  expect ranges<Exempt>()[0] == (-32768, 32767, 16)
+  expect comes_back(Exempt { advance: 3000, kind: 9 })
+  expect refusal<Exempt>([3000, 8]).starts_with("glyph 0: breaks the rule ")
+}
+
+data Kinded { advance: i16, kind: u8 }
+  where if kind > 0 {
+    match kind {
+      1 if advance > 0 => false
+      else => true
+    }
+  } and 0 <= advance <= 1000
+
+test "an `if` on an arm doesn't hide the range after it" {
+  expect ranges<Kinded>()[0] == (0, 1000, 10)
+  expect refusal<Kinded>([1001, 0]) == "glyph 0: advance is 1001, outside 0 to 1000"
+  expect refusal<Kinded>([5, 1]).starts_with("glyph 0: breaks the rule ")
+  expect comes_back(Kinded { advance: 1000, kind: 2 })
+}
