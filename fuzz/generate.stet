@@ -167,12 +167,20 @@ fn Writer.operand(edit self, depth: Int) -> Text {
     0 => "not {@operand(depth - 1)}"
     1 => "({inner})"
     2 => "(if {inner} \{ {@logic(depth - 1)} \} else \{ false \})"
-    3 => "(match $0 \{ 0 => true; else => {inner} \})"
+    3 => "(match $0 \{ {@arm(depth - 1)}; else => {inner} \})"
     4 => @quantified(inner)
     5 => @pick(records)
     6 => @operand(0)
     else => "if {inner} \{ {@logic(depth - 1)} \}"
   }
+}
+
+// Returns an arm with any kind of pattern and body, and perhaps an `if`.
+// allow(may-not-terminate): each level has a smaller depth
+fn Writer.arm(edit self, depth: Int) -> Text {
+  pattern = @pick(["0", "-1", "0 | 2", "1..=3", "2..", "..0", "(1)"])
+  guard: Text = if @rng.chance(0.6) { " if {@logic(depth)}" } else { "" }
+  "{pattern}{guard} => {@pick(["true", "#", `{ # }`]).replace("#", @logic(depth))}"
 }
 
 fn Writer.quantified(edit self, body: Str) -> Text {
