@@ -32,6 +32,8 @@ pub fn of(source: Str) -> List<Token> {
 fn opened_by(text: Str, earlier: [Token], open: [Opening]) -> Opening? {
   is_in_head = open.last() is some(:branch_head | :variable_head)
   match text {
+    // An `if` that follows a pattern belongs to an arm, and has no block.
+    "if" if earlier.last() is some(last) and (is_end(last.text) or last.text == "..") => none
     "if" | "match" => :branch_head
     // Several variables share one block.
     "in" if open.last() != :variable_head => :variable_head
@@ -39,6 +41,17 @@ fn opened_by(text: Str, earlier: [Token], open: [Opening]) -> Opening? {
     "(" | "[" | `{` => :bracket
     else => none
   }
+}
+
+// Whether a value or a pattern can end with this.
+fn is_end(text: Str) -> Bool {
+  text is ")" | "]" | `}` or is_operand(text) and not text.ends_with(":")
+}
+
+// Whether this is a name, a path, a number, a case or a label.
+fn is_operand(text: Str) -> Bool {
+  text is not "and" | "or" | "not" | "is" | "if" | "else" | "match" | ".."
+    and text.bytes.any(c => kind_of(c) == :path)
 }
 
 // Whether the tokens end in an `else`, or in a record's name and any type arguments.

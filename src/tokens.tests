@@ -26,6 +26,12 @@ test "a head ends with its own block, and not with other braces in it" {
   expect outline(`if if a { } else { } { } or b`) == `if 'if ''a ''{ ''} 'else '{ '} '{ '} or b`
 }
 
+test "an `if` on an arm has no head" {
+  for pattern in ["0", "n", ":x", "(0)", "0 .."] {
+    expect of("(match a \{ {pattern} if b => c \}) or d").last()?.depth == 0
+  }
+}
+
 test "what's in quotes is one token" {
   for quoted in ["'('", `'\''`, `"a and (b"`, `"\\"`, "`\\`"] {
     expect of("{quoted} and a").map(token => token.text) == [quoted, "and", "a"]

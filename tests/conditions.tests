@@ -83,3 +83,11 @@ test "an `if` on an arm doesn't hide the range after it" {
   expect refusal<Kinded>([5, 1]).starts_with("glyph 0: breaks the rule ")
   expect comes_back(Kinded { advance: 1000, kind: 2 })
 }
+
+data Matched { advance: i16, kind: u8 }
+  where (match kind {
+    0 if advance > 0 => false
+    else => true
+  }) and 0 <= advance <= 1000
+
+test "an `if` on an arm doesn't stop the build" { expect ranges<Matched>()[0] == (0, 1000, 10) }
