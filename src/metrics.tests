@@ -243,3 +243,38 @@ fn limit_for(b: Int) -> Int { b }
 data Labeled { a: Near, b: i8 } where a <= limit_for(b: 50)
 
 test "a label isn't taken for the field of that name" { expect_exact_or_stopped<Labeled>() }
+
+// The type's condition has no answer for this row. So the row breaks it, or else the build stops.
+fn expect_broken_or_stopped<G: Metrics>(row: [Int], quoted: Str) {
+  _ = checked_fields<G>() catch refused {
+    expect refused.message.contains(quoted)
+    return
+  }
+
+  expect from_row<G>(row) fails BrokenRule
+}
+
+data Scales { advance: u16, step: u8 } where every scale in 1..3 { scale * advance / step < 900 }
+data Rests { advance: u16, step: u8 } where every scale in 1..3 { scale * advance % step < 900 }
+data Closure { advance: u16, step: u8 } where [1, 2].all(k => k * advance / step < 900)
+data Hidden { advance: u16, step: u8 } where "{[1, 2].map(k => k * advance / step)}".size < 9
+
+test "dividing by 0 inside an `every` doesn't panic" {
+  expect_broken_or_stopped<Scales>([500, 0], `every scale in 1..3 { scale * advance / step < 900 }`)
+  expect_broken_or_stopped<Rests>([500, 0], `every scale in 1..3 { scale * advance % step < 900 }`)
+}
+
+test "dividing by 0 inside a closure doesn't panic" {
+  expect_broken_or_stopped<Closure>([500, 0], "[1, 2].all(k => k * advance / step < 900)")
+  expect_broken_or_stopped<Hidden>([500, 0], "k => k * advance / step")
+}
+
+data Timed { advance: u16, step: u8 } where 1ms * advance / step < 900ms
+data Shifted { advance: u16, step: u8 } where (i128(advance) << step) < 900
+data Powered { a: u32, b: u32 } where i128(a) * b * a * b * a < 900
+
+test "an operator on a Duration or an i128 doesn't panic" {
+  expect_broken_or_stopped<Timed>([500, 0], "1ms * advance / step < 900ms")
+  expect_broken_or_stopped<Shifted>([500, 200], "(i128(advance) << step) < 900")
+  expect_broken_or_stopped<Powered>([4_000_000_000, 4_000_000_000], "i128(a) * b * a * b * a < 900")
+}

@@ -91,3 +91,12 @@ data Matched { advance: i16, kind: u8 }
   }) and 0 <= advance <= 1000
 
 test "an `if` on an arm doesn't stop the build" { expect ranges<Matched>()[0] == (0, 1000, 10) }
+
+data Stepped { advance: u16, step: u8 } where advance / step < 900
+data Unchecked { advance: u16, step: u8 }
+
+test "dividing by 0 breaks the rule, in a row or in a table" {
+  expect refusal<Stepped>([500, 2]) == ""
+  expect refusal<Stepped>([500, 0]) == `glyph 0: breaks the rule "advance / step < 900"`
+  expect Font<Stepped>.open(pack([Unchecked { advance: 500, step: 0 }]).bytes) fails :broken_rule(0)
+}
