@@ -17,6 +17,7 @@ pub fn check<G: Metrics>(name: Str, expected: [(Int, Int)], may_stop: Bool) -> O
   if ranges != expected { panic("{name} has the ranges {ranges}, and not {expected}") }
 
   // One that's cut short refuses good glyphs. Here it's the type itself that says which are good.
+  // Opening a table builds each glyph in this way, so none of these may panic.
   values = [-128, 127].list() + List.filled_by(25, i => i - 12)
   for a in values {
     for b in values {

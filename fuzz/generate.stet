@@ -19,7 +19,22 @@ const other_conditions = [
   "($0 <= 3 and $1 <= 2 or $1 > 5)",
   "min($0, $1) <= 3",
   `(if $0 > 0 and $1 <= 4 and $0 <= 3 { $0 != $1 } else { true })`,
-  `[1, 2].any(step => $0 <= 3 and step > 1 or $1 > step)`,
+]
+
+// Each of these has no answer for some values in range.
+const partial_conditions = [
+  "$0 / $1 != 7",
+  "$0 % $1 != 7",
+  "steps[$0] != $1",
+  "u8($0) != $1",
+  "(Int($0) >> $1) != 7",
+]
+
+// So have these, and Stet panics for them.
+const panicking_conditions = [
+  "1ms * Int($0) / Int($1) != 7ms",
+  "Duration.from_ms(Int($0)) / Int($1) != Duration.from_ms(7)",
+  "(i128($0) << $1) != 7",
 ]
 
 // Their braces could be mistaken for the block of an `if`.
@@ -67,6 +82,9 @@ type Writer {
   namesake: Text? = none,
   // Whether it keeps to plain spellings and commas, for which the compiler gives the range itself.
   is_plain: Bool = false,
+  // Whether it may go beyond what README.md lets a condition use, and whether it has.
+  may_go_beyond: Bool = false,
+  is_beyond: Bool = false,
   // Whether it has a string of several lines yet. A second would have to be indented further.
   has_lines: Bool = false,
   // Stet has no shadowing, so each variable gets a new name.
@@ -74,6 +92,14 @@ type Writer {
 }
 
 fn Writer.pick(edit self, choices: [Str]) -> Text { choices[@rng.below(choices.size)] }
+
+// Decides whether to write something that README.md doesn't let a condition use. Most types have
+// none, since one that stops the build can't show a wrong range.
+fn Writer.goes_beyond(edit self, chance: F64) -> Bool {
+  if not @may_go_beyond or not @rng.chance(chance) { return false }
+  @is_beyond = true
+  true
+}
 
 fn Writer.constant(edit self, value: Int) -> Text {
   sign = if value < 0 { "-" } else { "" }
@@ -161,16 +187,24 @@ fn Writer.quotation(edit self) -> Text {
 // Returns any Bool that an `and` or an `or` can follow, from the grammar of a condition.
 // allow(may-not-terminate): each level has a smaller depth
 fn Writer.operand(edit self, depth: Int) -> Text {
-  if depth == 0 { return @part_about(@rng.below(2)).source }
+  if depth == 0 {
+    if @goes_beyond(0.02) { return @pick(panicking_conditions) }
+    return if @rng.chance(0.2) {
+      @pick(partial_conditions)
+    } else {
+      @part_about(@rng.below(2)).source
+    }
+  }
+
+  if @goes_beyond(0.2) { return @quantified(@logic(depth - 1)) }
   inner = @logic(depth - 1)
-  match @rng.below(9) {
+  match @rng.below(8) {
     0 => "not {@operand(depth - 1)}"
     1 => "({inner})"
     2 => "(if {inner} \{ {@logic(depth - 1)} \} else \{ false \})"
     3 => "(match $0 \{ {@arm(depth - 1)}; else => {inner} \})"
-    4 => @quantified(inner)
-    5 => @pick(records)
-    6 => @operand(0)
+    4 => @pick(records)
+    5 => @operand(0)
     else => "if {inner} \{ {@logic(depth - 1)} \}"
   }
 }
@@ -185,6 +219,10 @@ fn Writer.arm(edit self, depth: Int) -> Text {
 
 fn Writer.quantified(edit self, body: Str) -> Text {
   @variable_count += 1
+  if @rng.chance(0.3) {
+    return "steps.all(# => # > 0 or {body})".replace("#", "v{@variable_count}")
+  }
+
   head = @pick(["# in 0..2", "# in [0, 1]", "# in steps", "_, # in steps", "# in steps, _ in 0..#"])
   "{@pick(["every", "any"])} {head} \{ # > 0 or {body} \}".replace("#", "v{@variable_count}")
 }
@@ -276,6 +314,8 @@ fn Writer.wrap(edit self, inner: Holder, edit declarations: Text) -> Holder {
 fn Writer.glyph_type(edit self, name: Str) -> (Text, Text) {
   @center = @rng.between(-4, 4)
   @may_name = @rng.chance(0.25)
+  @may_go_beyond = @rng.chance(0.3)
+  @is_beyond = false
   @has_lines = false
   @namesake = none
   if not @may_name and @rng.chance(0.2) {
@@ -327,7 +367,8 @@ fn Writer.glyph_type(edit self, name: Str) -> (Text, Text) {
     )
   })
 
-  (text, "check<{name}>(\"{name}\", {ranges}, may_stop: {@may_name or has_own_abs})")
+  may_stop = @may_name or has_own_abs or @is_beyond
+  (text, "check<{name}>(\"{name}\", {ranges}, may_stop: {may_stop})")
 }
 
 fn main() {
