@@ -152,10 +152,10 @@ fn allowed_ranges<G: Metrics>() -> List<Text> {
   found
 }
 
-// The field `a` is limited in each of these types, so it's the one that a message has to name.
-fn expect_exact_or_stopped<G: Metrics>() {
+// The field `a` is limited in most of these types, so it's the one that a message has to name.
+fn expect_exact_or_stopped<G: Metrics>(start: Str = "The range of a isn't clear. ") {
   found = checked_fields<G>() catch refused {
-    expect refused.message.starts_with("The range of a isn't clear. ")
+    expect refused.message.starts_with(start)
     return
   }
 
@@ -243,6 +243,40 @@ fn limit_for(b: Int) -> Int { b }
 data Labeled { a: Near, b: i8 } where a <= limit_for(b: 50)
 
 test "a label isn't taken for the field of that name" { expect_exact_or_stopped<Labeled>() }
+
+const face = "Sans.Bold"
+
+data Faced { a: i8, b: i8 } where 0 <= a <= 9 and if face == "Sans.Bold" { b != 0 } or b == 9
+data Printed { a: i8, b: i8 } where "{a}".size <= 1
+
+test "a string isn't taken for a record's name" {
+  expect_exact_or_stopped<Faced>("The condition `0 <= a <= 9 and if face")
+}
+
+test "no range is lost for being in a string" {
+  expect_exact_or_stopped<Printed>("The condition `\"")
+}
+
+type Halved { a: i8, b: i8 }
+  claim if any half: i8 { @a == 2 * half } and @b <= 9 and @a > 0 { @a >= 2 }
+
+Halved is Metrics { may read, build }
+
+test "the block of an `any` isn't taken for that of an `if`" {
+  expect_exact_or_stopped<Halved>("The condition `if any half")
+}
+
+fn lowest<T>(_value: Int) -> Int { -128 }
+
+data ArrowCall { a: i8, b: i8 } where lowest<fn() -> (Int, Int)>(5) <= a and b >= 0
+
+test "type arguments aren't taken for a chain" {
+  expect_exact_or_stopped<ArrowCall>("The condition `lowest<")
+}
+
+data Parenthesized { two: Two } where 0 <= (two).a <= 9
+
+test "no range is lost for parentheses in a path" { expect_exact_or_stopped<Parenthesized>() }
 
 // The type's condition has no answer for this row. So the row breaks it, or else the build stops.
 fn expect_broken_or_stopped<G: Metrics>(row: [Int], quoted: Str) {

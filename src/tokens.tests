@@ -43,6 +43,10 @@ test "the brackets of type arguments aren't comparisons" {
   expect outline("f<List<Int>>() > a >> 1") == "f [ 'List '[ ''Int '] ] ( ) > a >> 1"
 }
 
+test "nor are they if a space follows the first" {
+  expect outline("f< 4>(a) < 9") == "f [ '4 ] ( 'a ) < 9"
+}
+
 test "a string inside an interpolation is part of the one around it" {
   expect of(`"{")"}" and a`).map(token => token.text) == [`"{")"}"`, "and", "a"]
 }
