@@ -13,6 +13,7 @@ const other_conditions = [
   "$0 != $1",
   "$0 % 2 == 0",
   "$0 <= $1",
+  "lowest< Int>($0) < $1 + 200",
   "0 <= $1 - $0 <= 7",
   "($0 <= 3 or $1 >= 2)",
   "not ($0 <= 3 and $1 <= 2)",
@@ -37,11 +38,13 @@ const panicking_conditions = [
   "(i128($0) << $1) != 7",
 ]
 
-// Their braces could be mistaken for the block of an `if`.
-const records = [
+// Each of these has something that could be mistaken for a block, a record's name or a chain.
+const lookalikes = [
   `Spot { x: $0 } != Spot { x: 1 }`,
   `Spot { x: $1 } is Spot { x: 2 }`,
   `Tagged<Int> { x: $0 } != Tagged<Int> { x: $1 }`,
+  `face == "Sans.Bold"`,
+  "lowest<fn() -> (Int, Int)>(5) <= $0",
 ]
 
 // Each of these is the constant ?, and uses a field's name # for something else.
@@ -67,7 +70,9 @@ const preamble = `
 
   fn total(a: Int = 0, b: Int = 0, box: Int = 0, it: Int = 0) -> Int { a + b + box + it }
   fn zero(name: Name) -> Int { 0 * Int(name) }
+  fn lowest<T>(_value: Int) -> Int { -128 }
 
+  const face = "Sans.Bold"
   const names = Names {}
   const steps = [0, 1]
   `
@@ -197,14 +202,14 @@ fn Writer.operand(edit self, depth: Int) -> Text {
   }
 
   if @goes_beyond(0.2) { return @quantified(@logic(depth - 1)) }
+  if @goes_beyond(0.2) { return @pick(lookalikes) }
   inner = @logic(depth - 1)
-  match @rng.below(8) {
+  match @rng.below(7) {
     0 => "not {@operand(depth - 1)}"
     1 => "({inner})"
     2 => "(if {inner} \{ {@logic(depth - 1)} \} else \{ false \})"
     3 => "(match $0 \{ {@arm(depth - 1)}; else => {inner} \})"
-    4 => @pick(records)
-    5 => @operand(0)
+    4 => @operand(0)
     else => "if {inner} \{ {@logic(depth - 1)} \}"
   }
 }
@@ -344,7 +349,8 @@ fn Writer.glyph_type(edit self, name: Str) -> (Text, Text) {
 
   // A Box or a Frozen can't have a `where`.
   is_refined = not holder.is_box() and @rng.chance(0.3)
-  root = "{if is_refined { "it" } else { "?box" }}{holder.path}"
+  whole = if is_refined { "it" } else { "?box" }
+  root = @pick(["#$", "#$", "#$", "(#)$", "((#$))"]).replace("#", whole).replace("$", holder.path)
 
   // This looks like a range, but any value meets it.
   if has_own_abs {
