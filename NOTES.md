@@ -7,7 +7,7 @@
 ## Rules that must always hold
 1. If my type builds, each field takes the fewest bits that hold every value in its declared range. That's the range from the conditions that README.md says are read, and any other condition saves no bits.
 2. If my type builds, each glyph that I pack comes back exactly as it was, with no exception.
-3. A value outside its declared range is refused with its field named. It's never clipped, and a font with nothing wrong is never refused. So records that my type allows, with pairs and mappings that name known glyphs and don't conflict, are always packed, if each mapping is of a character and any fallback is a known glyph.
+3. A value outside its declared range is refused with its field named. It's never clipped, and a font with nothing wrong is never refused. So if my type builds, records that it allows, however its conditions are written, with pairs and mappings that name known glyphs and don't conflict, are always packed, if each mapping is of a character and any fallback is a known glyph.
 4. Merging glyphs into classes never changes the kerning of any pair, including the pairs that I didn't list.
 5. Glyphs that kern alike share a class, and merging never makes the pair table longer.
 6. No bytes, however damaged, crash the reader or give it a value outside its field's range. A panic in a function that my condition calls isn't the package's to catch, and importers aren't asked for any access to catch it.
@@ -28,6 +28,7 @@
 - Refusals come in this order: values and rows that don't fit, broken conditions, pairs with unknown glyphs, pairs that conflict, mappings of numbers that aren't characters, mappings to unknown glyphs, mappings that conflict, and an unknown fallback. Each kind goes by its glyph, its pair or its mapping. A conflict names the first pair that has the same glyphs, or the first mapping that has the same code point. Every mapping gets every check, even if it isn't of a character. A glyph's other conditions are only tried once its values are in range, and only the first that it breaks is reported.
 - A field with just one possible value takes no bits, and a font may have no glyphs.
 - A limit that can't be read may stop the build even if the ranges happen to be right. A name that a condition binds with `is` counts as such a limit.
+- A condition that uses something which README.md doesn't list stops the build even if the ranges would be right, unless it does nothing but compare one field with a constant that the compiler knows, such as `1 << 10`. That message comes after any about a skipped field, and before any about a range.
 - An operator that has no answer, as in `advance / step < 900` when `step` is 0, counts as a broken rule.
 - A Bool takes one bit, whatever the record says of it.
 - A table only opens as a record with the same names and ranges, in the same order, as the one that it was packed from.

@@ -30,6 +30,16 @@ pub fn check<G: Metrics>(name: Str, expected: [(Int, Int)], may_stop: Bool) -> O
   :built
 }
 
+// The type has a condition that goes beyond what README.md lets one use.
+pub fn check_stops<G: Metrics>(name: Str) -> Outcome {
+  _ = metrics.checked_fields<G>() catch refused {
+    if refused.message.starts_with("The condition `") { return :stopped }
+    panic("{name} stops the build for something else: {refused.message}")
+  }
+
+  panic("{name} builds")
+}
+
 // If a type builds, its glyphs are accepted and come back exactly. `skipped` has a word for each
 // field that's skipped, and only those may stop the build.
 pub fn check_value<G: Metrics + Equal>(name: Str, glyph: G, skipped: Str) -> Outcome {

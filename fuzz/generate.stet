@@ -44,6 +44,7 @@ const lookalikes = [
   `Spot { x: $1 } is Spot { x: 2 }`,
   `Tagged<Int> { x: $0 } != Tagged<Int> { x: $1 }`,
   `face == "Sans.Bold"`,
+  `"{$0}) or ".size + Int('(') != $1`,
   "lowest<fn() -> (Int, Int)>(5) <= $0",
 ]
 
@@ -59,7 +60,7 @@ const namesakes = [
 ]
 
 const preamble = `
-  import /fuzz/check { check }
+  import /fuzz/check { check, check_stops }
   import /src/metrics { Metrics }
 
   data Blank {}
@@ -90,8 +91,6 @@ type Writer {
   // Whether it may go beyond what README.md lets a condition use, and whether it has.
   may_go_beyond: Bool = false,
   is_beyond: Bool = false,
-  // Whether it has a string of several lines yet. A second would have to be indented further.
-  has_lines: Bool = false,
   // Stet has no shadowing, so each variable gets a new name.
   variable_count: Int = 0,
 }
@@ -163,32 +162,6 @@ fn Writer.part_about(edit self, which: Int) -> Part {
   if @rng.chance(0.7) { @range([which]) } else { @magnitude(which) }
 }
 
-// Returns text that would change the ranges if it were read as code.
-fn Writer.decoy(edit self) -> Text {
-  @pick(["(", ")", "]", " or ", " if ", " and $0 <= 0 and ", "'", "é..", "// "])
-}
-
-// Returns a string of any kind that fits on one line, with others inside it.
-// allow(may-not-terminate): each level has a smaller depth
-fn Writer.string(edit self, depth: Int) -> Text {
-  if depth == 0 or @rng.chance(0.3) {
-    return @pick([``` `#"\` ```, ``` ``#`#`` ```, ``` `#``{` ```]).trim().replace("#", @decoy())
-  }
-
-  inner = @pick(["#", `if true { # } else { "" }`, `'"'`, "'}'"]).replace("#", @string(depth - 1))
-  escape = @pick(["", `\"`, `\\`, `\{`, `\u{28}`, "`"])
-  "\"{@decoy()}{escape}\{{inner}\}{@decoy()}\""
-}
-
-// Returns a condition on both numbers that has a string.
-fn Writer.quotation(edit self) -> Text {
-  (mark, text) = if @rng.chance(0.5) { (`"""`, `#"# """#`) } else { ("`", "#`#") }
-  lines = [mark, "x{text.replace("#", @decoy())}", mark].join("\n      ")
-  if @has_lines or @rng.chance(0.8) { return "{@string(2)}.size + $0 != $1" }
-  @has_lines = true
-  "{lines}.size + $0 != $1"
-}
-
 // Returns any Bool that an `and` or an `or` can follow, from the grammar of a condition.
 // allow(may-not-terminate): each level has a smaller depth
 fn Writer.operand(edit self, depth: Int) -> Text {
@@ -203,13 +176,13 @@ fn Writer.operand(edit self, depth: Int) -> Text {
 
   if @goes_beyond(0.2) { return @quantified(@logic(depth - 1)) }
   if @goes_beyond(0.2) { return @pick(lookalikes) }
+  if @rng.chance(0.15) { return "not {@operand(depth - 1)}" }
+  if @rng.chance(0.15) { return @operand(0) }
   inner = @logic(depth - 1)
-  match @rng.below(7) {
-    0 => "not {@operand(depth - 1)}"
-    1 => "({inner})"
-    2 => "(if {inner} \{ {@logic(depth - 1)} \} else \{ false \})"
-    3 => "(match $0 \{ {@arm(depth - 1)}; else => {inner} \})"
-    4 => @operand(0)
+  match @rng.below(5) {
+    0 => "({inner})"
+    1 => "(if {inner} \{ {@logic(depth - 1)} \} else \{ false \})"
+    2 => "(match $0 \{ {@arm(depth - 1)}; else => {inner} \})"
     else => "if {inner} \{ {@logic(depth - 1)} \}"
   }
 }
@@ -219,7 +192,7 @@ fn Writer.operand(edit self, depth: Int) -> Text {
 fn Writer.arm(edit self, depth: Int) -> Text {
   pattern = @pick(["0", "-1", "0 | 2", "1..=3", "2..", "..0", "(1)"])
   guard: Text = if @rng.chance(0.6) { " if {@logic(depth)}" } else { "" }
-  "{pattern}{guard} => {@pick(["true", "#", `{ # }`]).replace("#", @logic(depth))}"
+  "{pattern}{guard} => {@pick(["#", `{ # }`]).replace("#", @logic(depth))}"
 }
 
 fn Writer.quantified(edit self, body: Str) -> Text {
@@ -251,8 +224,7 @@ fn Writer.part(edit self) -> Part {
   which = @rng.below(2)
   match @rng.below(6) {
     0 => Part { source: @pick(other_conditions) }
-    1 => Part { source: @tangle() }
-    2 => Part { source: @quotation() }
+    1 | 2 => Part { source: @tangle() }
     3 => @range([which, 1 - which])
     else => @part_about(which)
   }
@@ -277,8 +249,7 @@ fn Writer.clause(edit self, parts: [Part], names: [Str; 2], start: Str = " where
 
 // Declares a record whose conditions are a `where` or a claim. Each ? is where an `@` may go.
 fn Writer.record(edit self, name: Str, fields: Str, parts: [Part], names: [Str; 2]) -> Text {
-  // A claim can't have a string of several lines.
-  if @has_lines or @rng.chance(0.7) {
+  if @rng.chance(0.7) {
     conditions = @clause(parts, names).replace("?", @pick(["", "", "@"]))
     return "data {name} \{ {fields} \}{conditions}\n"
   }
@@ -321,7 +292,6 @@ fn Writer.glyph_type(edit self, name: Str) -> (Text, Text) {
   @may_name = @rng.chance(0.25)
   @may_go_beyond = @rng.chance(0.3)
   @is_beyond = false
-  @has_lines = false
   @namesake = none
   if not @may_name and @rng.chance(0.2) {
     @may_name = true
@@ -373,8 +343,8 @@ fn Writer.glyph_type(edit self, name: Str) -> (Text, Text) {
     )
   })
 
-  may_stop = @may_name or has_own_abs or @is_beyond
-  (text, "check<{name}>(\"{name}\", {ranges}, may_stop: {may_stop})")
+  if @is_beyond { return (text, "check_stops<{name}>(\"{name}\")") }
+  (text, "check<{name}>(\"{name}\", {ranges}, may_stop: {@may_name or has_own_abs})")
 }
 
 fn main() {

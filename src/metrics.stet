@@ -5,11 +5,13 @@ must only panic explicitly
 import type_parts { End, Refused, Rule, Unmet }
 import ./condition { Finding, Limit, Number, Route, Scope }
 import ./field { Field }
+import ./tokens { Unsupported }
 
 // A `data` record meets this without saying so, if all of its parts do. One with private fields
 // needs a line such as `Glyph is glyphpack.Metrics { may read, build }`.
 pub trait Metrics: Owned reads, builds {
-  // One for each number in the type, in order, and one for each field that's skipped.
+  // One for each number in the type, in order. There's also one for each field that's skipped, and
+  // for each condition that can't be read at all.
   internal declared() -> List<Declared> uses nothing
 
   internal put(self, edit row: List<Int>) uses nothing
@@ -29,6 +31,8 @@ pub data Declared {
   high: Int?,
   // Whether its record's line skips it. Then it may be of any type, and it stops the build.
   is_skipped: Bool = false,
+  // If this stands for a condition that can't be read at all, the message that stops the build.
+  unsupported: Text? = none,
   // A Bool takes one bit, so no condition narrows it or stops the build.
   is_bool: Bool = false,
   // Whether a condition gives it an end, as opposed to a type such as i16.
@@ -58,6 +62,8 @@ pub fn checked_fields<G: Metrics>() -> List<Field> {
     problem = "{skipped.name} is skipped, and a skipped field wouldn't come back."
     fail Refused { message: "{problem} Stop skipping it, or keep it in a list beside the metrics." }
   }
+
+  if numbers.filter_map(number => number.unsupported) is [message, ..] { fail Refused { message } }
 
   found = numbers.map(number => field_from(number))
   if numbers.filter_map(number => doubt(number)) is [message, ..] and not allows_ends<G>(found) {
@@ -215,12 +221,19 @@ fn routes_through(name: Str, index: Int, routes: [Route]) -> List<Route> {
 
 // Applies what the rules say to the numbers that they're about, and returns whether any has a
 // range.
-fn narrow(edit numbers: [Declared], rules: [Rule], is_record: Bool) -> Bool {
+fn narrow(edit numbers: List<Declared>, rules: [Rule], is_record: Bool) -> Bool {
   named = numbers.map(number => Number { name: number.name, routes: number.routes })
   scope = Scope { numbers: named, is_record }
   var has_range = rules.any(rule => rule.range is not none)
   for rule in rules {
-    for finding in findings(rule, scope) {
+    found = findings(rule, scope) catch Unsupported { code } {
+      problem = "The condition `{rule.source}` isn't clear, since it has `{code}`."
+      unsupported = "{problem} Write it without that, or move that part into a function."
+      numbers.push(Declared { low: none, high: none, unsupported })
+      continue
+    }
+
+    for finding in found {
       // A range may be about a field that the type's line skips.
       edit number = numbers.first_where(number => number.name == finding.name) else continue
       if number.is_bool { continue }

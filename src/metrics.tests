@@ -312,3 +312,35 @@ test "an operator on a Duration or an i128 doesn't panic" {
   expect_broken_or_stopped<Shifted>([500, 200], "(i128(advance) << step) < 900")
   expect_broken_or_stopped<Powered>([4_000_000_000, 4_000_000_000], "i128(a) * b * a * b * a < 900")
 }
+
+fn fits_in(text: Str, size: Int) -> Bool { text.size <= size }
+
+data Ticked { a: i16, b: i16 } where fits_in(``a`(``, a + b) and b >= 0
+data Sized { a: i16, b: i16 } where "{" and b <= 9 and "}".size <= a + b
+data Outer { ticked: Frozen<Ticked>, unbounded: Int }
+data Blank {} where every step in 0..2 { 1 / step > 0 }
+
+type Quoted = u8 where it <= 9, "{it}" != "5"
+
+test "a condition that isn't supported stops the build, wherever it is" {
+  expect build_error<Scales>()
+    == "The condition `every scale in 1..3 \{ scale * advance / step < 900 \}` isn't clear, since it "
+      + "has `every scale`. Write it without that, or move that part into a function."
+  for message in [build_error<Ticked>(), build_error<Outer>()] {
+    expect message.starts_with("The condition `fits_in(")
+  }
+
+  for message in [build_error<Sized>(), build_error<Blank>(), build_error<Quoted>()] {
+    expect message.starts_with("The condition `")
+  }
+}
+
+fn fits_scaled(advance: Int, step: Int) -> Bool { step > 0 and 2 * advance / step < 900 }
+
+data Moved { advance: u16, step: u8 }
+  where advance <= 1000 and fits_scaled(advance, step), "too wide"
+
+test "it builds once that part is in a function" {
+  expect ranges<Moved>() == ["advance 0 1000", "step 0 255"]
+  expect from_row<Moved>([500, 0]) fails BrokenRule { field: "", rule: "too wide" }
+}

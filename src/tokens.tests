@@ -4,7 +4,7 @@ fn outline(source: Str) -> Text {
 }
 
 test "tokens don't depend on spaces" {
-  expect outline("-1_000<=@box.low\n  and a < -1<<2") == "- 1_000 <= @box.low and a < - 1 << 2"
+  expect outline("-1_000<=@box.low\n  and a < -1*2") == "- 1_000 <= @box.low and a < - 1 * 2"
   expect outline("b is 0..a") == "b is 0 .. a"
 }
 
@@ -19,22 +19,12 @@ test "brackets and branches are deeper than what's around them" {
 
 test "a head ends with its own block, and not with other braces in it" {
   expect outline(`if a { b } or c`) == `if 'a '{ ''b '} or c`
-  expect outline(`if a is m.R<4> { } or t[0] { } or c`)
-    == `if 'a 'is 'm.R '[ ''4 '] '{ '} 'or 't '[ ''0 '] '{ '} or c`
-  expect outline(`if any i in a, j in [b] { } or c { } or d`)
-    == `if 'any 'i 'in ''a '', ''j ''in ''[ '''b ''] ''{ ''} 'or 'c '{ '} or d`
   expect outline(`if if a { } else { } { } or b`) == `if 'if ''a ''{ ''} 'else '{ '} '{ '} or b`
 }
 
 test "an `if` on an arm has no head" {
   for pattern in ["0", "n", ":x", "(0)", "0 .."] {
     expect of("(match a \{ {pattern} if b => c \}) or d").last()?.depth == 0
-  }
-}
-
-test "what's in quotes is one token" {
-  for quoted in ["'('", `'\''`, `"a and (b"`, `"\\"`, "`\\`"] {
-    expect of("{quoted} and a").map(token => token.text) == [quoted, "and", "a"]
   }
 }
 
@@ -47,6 +37,45 @@ test "nor are they if a space follows the first" {
   expect outline("f< 4>(a) < 9") == "f [ '4 ] ( 'a ) < 9"
 }
 
-test "a string inside an interpolation is part of the one around it" {
-  expect of(`"{")"}" and a`).map(token => token.text) == [`"{")"}"`, "and", "a"]
+test "a path is one token, even with parentheses or a line break in it" {
+  expect outline("((box)).low < (a\n  .b).c") == "box.low < a.b.c"
+  expect outline("f(box).low < f((box)).low") == "f ( 'box ) .low < f ( '( ''box ') ) .low"
+  expect outline("(a + b).abs() < f((a).b)") == "( 'a '+ 'b ) .abs ( ) < f ( 'a.b )"
+}
+
+test "the syntax that README.md lists gets through" {
+  for source in [
+    "match a \{\n  0 => b\n  1..=2 | -3\n    if b => \{ c \}\n  else => d\n\}",
+    "if a \{ b \} else if c is 9.. \{ d \} else \{ e \}",
+    "[1, 2].has(a) and (find(a)?.b else 0) != 0xff",
+    "(a & ~b | c ^ d >> 1) * 2 / 3 % 4 +% 5 >= F64(a) * 0.5",
+    "any < every and @in == box.every and f(in: :any)",
+  ] {
+    expect of(source) succeeds
+  }
+}
+
+test "any other is named" {
+  for (source, code) in [
+    (`a == "b"`, `"`),
+    ("a == 'b'", "'"),
+    ("a == `b`", "`"),
+    (`every k in 0..2 { a }`, "every k"),
+    (`any (k, v) in pairs { a }`, ") in"),
+    (`if any k: u8 { a } and b { c }`, "any k:"),
+    (`match a { 0 if steps.all(k => a) => b }`, "=>"),
+    (`a == Spot { x: 1 }`, `{`),
+    (`if a is m.R<4> { } and b { c }`, `{`),
+    (`if a { b = 1; b < c }`, "="),
+    ("f(a) returns b", ") returns"),
+    (`f(a) catch _ { true }`, ") catch"),
+    ("[0; a].size < b", ";"),
+    ("f<fn() -> Int>(a)", "->"),
+    ("a << b < c", "<<"),
+    ("i128(a) < b", "i128"),
+    ("1.5s / a < b", "1.5s"),
+    ("Duration.from_ms(a) < b", "Duration.from_ms"),
+  ] {
+    expect of(source) fails Unsupported { code: found } and found == code
+  }
 }

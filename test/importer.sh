@@ -64,6 +64,18 @@ mv changed src/main.stet
 if stet build > printed 2>&1; then exit 1; fi
 grep "The range of advance isn't clear" printed
 
+# So does a condition that could panic on a damaged table, and the message quotes it.
+condition='every scale in 1..3 { scale * advance / step < 900 }'
+cat > src/main.stet <<END
+import fonts/glyphpack { Font }
+
+data Glyph { advance: u16, step: u8 } where $condition
+
+fn main() { _ = Font<Glyph>.open("GMT1") }
+END
+if stet build > printed 2>&1; then exit 1; fi
+grep -F "The condition \`$condition\` isn't clear" printed
+
 # So does a type that skips a field, whichever call is the only one that's given it.
 for call in \
   'pack([Glyph { advance: 900, bearing: 10, em: 2048 }])' \

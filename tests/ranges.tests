@@ -156,13 +156,3 @@ data Slanted { slant: Slant, turn: Turn } where slant.abs() <= 45, turn.abs() <=
 test "a type's own `abs` isn't taken for the absolute value" {
   expect comes_back(Slanted { slant: 350, turn: 350 })
 }
-
-fn fits_in(text: Str, size: Int) -> Bool { text.size <= size }
-
-data Ticked { a: i16, b: i16 } where fits_in(``a`(``, a + b) and b >= 0
-data Sized { a: i16, b: i16 } where "{" and b <= 9 and "}".size <= a + b
-
-test "what's inside a string isn't read as part of the condition" {
-  expect comes_back(Sized { a: 0, b: 500 })
-  expect widths<Ticked>() == [16, 15]
-}
