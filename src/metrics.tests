@@ -266,6 +266,23 @@ test "the block of an `any` isn't taken for that of an `if`" {
   expect_exact_or_stopped<Halved>("The condition `if any half")
 }
 
+type Namesake { a: i8, reach: i8 }
+  claim 16 <= @a <= reach
+
+type OwnNamesake { reach: i8, b: i8 }
+  claim 0 <= @reach <= reach
+
+Namesake is Metrics { may read, build }
+OwnNamesake is Metrics { may read, build }
+
+test "a constant in a claim isn't taken for the field of that name" {
+  expect_exact_or_stopped<Namesake>("The condition `16 <= @a <= reach`")
+}
+
+test "nor is a range lost for it" {
+  expect_exact_or_stopped<OwnNamesake>("The condition `0 <= @reach <= reach`")
+}
+
 fn lowest<T>(_value: Int) -> Int { -128 }
 
 data ArrowCall { a: i8, b: i8 } where lowest<fn() -> (Int, Int)>(5) <= a and b >= 0

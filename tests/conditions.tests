@@ -100,3 +100,15 @@ test "dividing by 0 breaks the rule, in a row or in a table" {
   expect refusal<Stepped>([500, 0]) == `glyph 0: breaks the rule "advance / step < 900"`
   expect Font<Stepped>.open(pack([Unchecked { advance: 500, step: 0 }]).bytes) fails :broken_rule(0)
 }
+
+const em = 1000
+
+type Sized { advance: u16, em: u16 }
+  claim 16 <= @advance <= @em
+
+Sized is Metrics { may read, build }
+
+test "a field in a claim is one, whatever constants there are" {
+  expect ranges<Sized>() == [(16, 65535, 16), (16, 65535, 16)]
+  expect comes_back(Sized { advance: em + 1, em: 2048 })
+}
