@@ -248,8 +248,15 @@ fn Writer.clause(edit self, parts: [Part], names: [Str; 2], start: Str = " where
 }
 
 // Declares a record whose conditions are a `where` or a claim. Each ? is where an `@` may go.
-fn Writer.record(edit self, name: Str, fields: Str, parts: [Part], names: [Str; 2]) -> Text {
-  if @rng.chance(0.7) {
+fn Writer.record(
+  edit self,
+  name: Str,
+  fields: Str,
+  parts: [Part],
+  names: [Str; 2],
+  needs_claim: Bool = false,
+) -> Text {
+  if not needs_claim and @rng.chance(0.7) {
     conditions = @clause(parts, names).replace("?", @pick(["", "", "@"]))
     return "data {name} \{ {fields} \}{conditions}\n"
   }
@@ -300,8 +307,16 @@ fn Writer.glyph_type(edit self, name: Str) -> (Text, Text) {
 
   @is_plain = @rng.chance(0.3)
   own = List.filled_by(@rng.below(3), _ => @part_about(0))
-  inner = List.filled_by(@rng.below(3), _ => @part())
+  var inner = List.filled_by(@rng.below(3), _ => @part())
   var outer = List.filled_by(1 + @rng.below(3), _ => @part())
+
+  // The second field may have the name of a constant that's in a limit. Only a claim allows that.
+  second = if @rng.chance(0.1) { "n0" } else { "b" }
+  if second != "b" {
+    @may_name = true
+    @namesake = @pick(["(? + n0)", "(? - Int(n0))", "max(?, n0 - 99)"])
+    inner.push(@range([@rng.below(2)]))
+  }
 
   var text = "type {name}A = i8{@clause(own, ["it", ""])}\n"
   var a_type = "{name}A", a_number = "#", has_own_abs = false
@@ -312,7 +327,9 @@ fn Writer.glyph_type(edit self, name: Str) -> (Text, Text) {
     has_own_abs = @rng.chance(0.3)
   }
 
-  text.add(@record("{name}In", "a: {a_type}, b: i8", inner, [a_number.replace("#", "?a"), "?b"]))
+  names = [a_number.replace("#", "?a"), "?{second}"]
+  fields = "a: {a_type}, {second}: i8"
+  text.add(@record("{name}In", fields, inner, [names[0], names[1]], needs_claim: second != "b"))
 
   var holder = Holder { type: "{name}In", name: "{name}In" }
   for _ in 0..@rng.below(4) { holder = @wrap(holder, edit text) }
@@ -328,7 +345,7 @@ fn Writer.glyph_type(edit self, name: Str) -> (Text, Text) {
     outer.push(Part { source: @chain([size, "<=", "1"]) })
   }
 
-  (a, b) = (a_number.replace("#", "{root}.a"), "{root}.b")
+  (a, b) = (a_number.replace("#", "{root}.a"), "{root}.{second}")
   if is_refined {
     text.add("type {name} = {holder.type}{@clause(outer, [a, b])}")
   } else {
