@@ -5,7 +5,7 @@ must only panic explicitly
 
 part condition_proofs
 
-import ./tokens { Token }
+import ./tokens { Token, Unsupported }
 
 pub data Finding { name: Text, limit: Limit }
 
@@ -37,10 +37,24 @@ pub data Number { name: Text, routes: List<Route> }
 // Stet's `abs`. An unsigned or a distinct type doesn't, so it may declare its own.
 pub data Route { path: Text = "", has_abs: Bool = false }
 
-pub fn read_limits(source: Str, scope: Scope) -> List<Finding> {
-  // The compiler splits a `where` at its commas, but a claim comes whole.
+// A condition has `name`, which could be a field or a constant, beside a path from `@` or `self`.
+pub data Ambiguous { name: Text, beside: Text }
+
+pub fn read_limits(source: Str, scope: Scope) -> List<Finding> fails Unsupported | Ambiguous {
   all = tokens.of(source)
+  scope.check_names(all)
+
+  // The compiler splits a `where` at its commas, but a claim comes whole.
   split(all, [","]).flat_map(part => scope.findings(part))
+}
+
+// A field's bare name is that field in a `where`, but is something else in a claim. type_parts
+// doesn't say which a condition is. All that's sure is that a claim has an `@` or a `self`.
+fn Scope.check_names(self, all: [Token]) fails Ambiguous {
+  names = all.map(token => Text(token.text.cut('.').0))
+  beside = names.first_where(name => name.starts_with("@") or name == "self") else return
+  fields = @numbers.map(number => Text(number.name.cut('.').0))
+  if names.first_where(name => fields.has(name)) is some(name) { fail Ambiguous { name, beside } }
 }
 
 // allow(may-not-terminate): each call has fewer tokens, and this only runs as a program is built

@@ -43,7 +43,7 @@ test "a condition that relates numbers limits none" {
     "0 <= b - a <= 1000",
     "(a - b).abs() <= 9",
     "a <= 9 or b <= 9",
-    "a <= @width()",
+    "@a <= @width()",
     "box.width() <= 9",
     "is_tidy(box)",
     "is_tidy(self)",
@@ -62,6 +62,14 @@ test "any other condition on one number is possibly its range, unless it has % o
   }
 
   for source in ["a % 2 == 0", "a % 10 < 5", "a != 0"] { expect on_record(source) == "" }
+}
+
+test "a field's bare name is only read in a condition that can't be a claim" {
+  for source in ["@a <= 9, b <= 9", "is_tidy(self) and (box).low <= 9", "a <= @width()"] {
+    expect on_record(source) fails Ambiguous { .. }
+  }
+
+  expect on_record("@a <= f(b: :box, limits.b)") == "a unreadable, a?"
 }
 
 test "outside a record, only `it` names a number" {

@@ -3,7 +3,7 @@
 must only panic explicitly
 
 import type_parts { End, Refused, Rule, Unmet }
-import ./condition { Finding, Limit, Number, Route, Scope }
+import ./condition { Ambiguous, Finding, Limit, Number, Route, Scope }
 import ./field { Field }
 import ./tokens { Unsupported }
 
@@ -226,9 +226,15 @@ fn narrow(edit numbers: List<Declared>, rules: [Rule], is_record: Bool) -> Bool 
   scope = Scope { numbers: named, is_record }
   var has_range = rules.any(rule => rule.range is not none)
   for rule in rules {
-    found = findings(rule, scope) catch Unsupported { code } {
-      problem = "The condition `{rule.source}` isn't clear, since it has `{code}`."
-      unsupported = "{problem} Write it without that, or move that part into a function."
+    found = findings(rule, scope) catch failure {
+      reason = match failure {
+        Unsupported { code } =>
+          "it has `{code}`. Write it without that, or move that part into a function."
+        Ambiguous { name, beside } => "`{name}` could be a field or a constant beside `{beside}`. "
+          + "Write `@{name}` for the field, or rename the constant."
+      }
+
+      unsupported = "The condition `{rule.source}` isn't clear, since {reason}"
       numbers.push(Declared { low: none, high: none, unsupported })
       continue
     }

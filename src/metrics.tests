@@ -279,7 +279,13 @@ test "a constant in a claim isn't taken for the field of that name" {
   expect_exact_or_stopped<Namesake>("The condition `16 <= @a <= reach`")
 }
 
-test "nor is a range lost for it" {
+test "the message says what to write" {
+  expect build_error<Namesake>()
+    == "The condition `16 <= @a <= reach` isn't clear, since `reach` could be a field or a constant "
+      + "beside `@a`. Write `@reach` for the field, or rename the constant."
+}
+
+test "no range is lost for such a constant" {
   expect_exact_or_stopped<OwnNamesake>("The condition `0 <= @reach <= reach`")
 }
 
