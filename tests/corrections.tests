@@ -159,3 +159,37 @@ test "a table with any one bit flipped is refused, or is corrected and otherwise
 
   expect opened > 0
 }
+
+// This takes no bits, so a table's size says nothing of how many glyphs it has.
+data Fixed { advance: Int where it == 600 }
+
+// Returns a table that says it has `count` glyphs, and has no pairs.
+fn forged(count: Size) -> List<u8> {
+  var rows = List<u8>(), rest = count
+  while rest >= 128 {
+    rows.push(u8(128 + rest % 128))
+    rest /= 128
+  }
+
+  rows.push(u8(rest))
+
+  // Each block ends with its number of rows, which here is one byte.
+  Packed { bytes, layout } = pack([Fixed { advance: 600 }])
+  (metrics_end, classes_end) = (layout.metrics.end, layout.classes.end)
+  bytes[..metrics_end - 1]
+    + rows
+    + bytes[metrics_end..classes_end - 1]
+    + rows
+    + bytes[classes_end..]
+}
+
+test "a forged table of a trillion glyphs opens, and is refused any corrections" {
+  bytes = forged(1_099_511_627_776)
+  font = Font<Fixed>.open(bytes)
+  expect bytes.size == 96 and font.glyph(5)?.advance == 600
+  for corrections in [pairs_of([(0, 1, -5)]), pairs_of([(0, -1, -5)]), pairs_of([])] {
+    expect font.correct(corrections) fails Refusals { all }
+      and all.map(refusal => "{refusal}")
+        == ["the table has 1099511627776 glyphs, and at most 2000000 can be corrected"]
+  }
+}
