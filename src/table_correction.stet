@@ -6,6 +6,10 @@ part of table
 pub fn Table.corrected(self, corrections: [Pair]) -> Table {
   proved require are_known(corrections, @metrics.row_count) and are_consistent(corrections)
 
+  // This takes memory for each glyph, and if their rows take no bits, a few bytes can ask for any
+  // number of them.
+  proved require @metrics.row_count <= 2_000_000
+
   claim result.is_correction_of(self, corrections)
   claim result.has_fewest_classes() and result.has_compact_kerning()
   claim if @is_standard() { result.is_standard() }
