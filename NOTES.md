@@ -1,8 +1,7 @@
 # Notes
 
 ## Open questions
-- Is a correction meant to change just its own two glyphs, when they share a row with others? The ticket has it replace, add or take out a row, but a row belongs to two classes, so that would change other pairs' kerning (rule 4), or leave alike glyphs apart (rule 5). I kept those rules. So one correction may add or take out several rows, or none.
-- Should correcting have a limit on a table's size? Any change gives each glyph at least a bit for its class. If a record takes no bits, a few forged bytes can say that there are 2^56 glyphs. They open, but correcting them runs out of memory. The ticket gives no limit or refusal for that, so I added none, and took rule 6 to be about opening and reading.
+- Is it all right that arithmetic on a Duration or an i128 can still panic, if that value comes from a constant or a function? With `const frame = 16ms`, `frame * advance / step < frame` panics when `step` is 0. Stet treats that operator as a call, and a condition's source doesn't show a constant's type. To rule it out, the build would have to stop for all arithmetic between a field and a constant or a call, such as `advance + margin`. I took it to be within rule 6's exception.
 
 ## Rules that must always hold
 1. If my type builds, each field takes the fewest bits that hold every value in its declared range. That's the range from the conditions that README.md says are read, and any other condition saves no bits.
@@ -16,6 +15,7 @@
 9. No bytes that open make a character give a glyph which the font lacks, or crash the setting of a line.
 10. A corrected table always opens, and each pair that I corrected has exactly the value that I gave.
 11. In a corrected table, every glyph's metrics, every character's glyph and the fallback are as they were.
+12. Correcting refuses a table of more than 2,000,000 glyphs, and no other for its size.
 
 ## Other rules
 - A font with any refusal gets no table, since leaving out a glyph or a pair would change ids or kerning.

@@ -159,11 +159,17 @@ pub fn Font.glyph_id(self, character: Char) -> Int? {
 }
 
 // Returns a new table, in which each of these pairs has the given value in place of its old one.
-// Every other pair keeps its kerning, even if it shared their classes.
+// Every other pair keeps its kerning, even if it shared their classes. A table of more than
+// 2,000,000 glyphs is refused.
 pub fn Font.correct(self, corrections: [Pair]) -> Packed fails Refusals {
-  claim succeeds == (are_known(corrections, @glyph_count()) and are_consistent(corrections))
+  claim succeeds
+    == (@glyph_count() <= 2_000_000
+      and are_known(corrections, @glyph_count())
+      and are_consistent(corrections))
   claim if succeeds { packing.is_correction_of(result, @table, corrections) }
-  claim if fails Refusals { all } { refusal.is_report_of_pairs(all, corrections, @glyph_count()) }
+  claim if fails Refusals { all } {
+    refusal.is_report_of_corrections(all, corrections, @glyph_count())
+  }
 
   packing.correct(@table, corrections)
 }

@@ -61,15 +61,24 @@ pub fn pack(
   packed
 }
 
+const max_corrected_glyphs = 2_000_000
+
 pub fn correct(table: Table, corrections: [Pair]) -> Packed fails Refusals {
   claim succeeds
-    == (are_known(corrections, table.metrics.row_count) and are_consistent(corrections))
+    == (table.metrics.row_count <= 2_000_000
+      and are_known(corrections, table.metrics.row_count)
+      and are_consistent(corrections))
   claim if succeeds { is_correction_of(result, table, corrections) }
   claim if fails Refusals { all } {
-    refusal.is_report_of_pairs(all, corrections, table.metrics.row_count)
+    refusal.is_report_of_corrections(all, corrections, table.metrics.row_count)
   }
 
-  refusals = refusal.of_pairs(corrections, table.metrics.row_count)
+  count = table.metrics.row_count
+  if count > max_corrected_glyphs {
+    fail Refusals { all: [:too_many_glyphs(count, max_corrected_glyphs)] }
+  }
+
+  refusals = refusal.of_pairs(corrections, count)
   if not refusals.is_empty() { fail Refusals { all: refusals } }
 
   corrected = table.corrected(corrections)

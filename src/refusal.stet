@@ -25,6 +25,8 @@ pub type Refusal =
   // The two mappings give the same code point different glyphs.
   | mapping_conflict(mapping: Size, earlier: Size)
   | unknown_fallback(glyph: Int)
+  // Only correcting has this limit.
+  | too_many_glyphs(count: Size, limit: Size)
 
 Refusal is Shown {
   fn text(self) -> Text {
@@ -41,6 +43,8 @@ Refusal is Shown {
       :mapping_conflict(mapping, earlier) =>
         "mapping {mapping}: mapping {earlier} gives the same character another glyph"
       :unknown_fallback(glyph) => "fallback: there's no glyph {glyph}"
+      :too_many_glyphs(count, limit) =>
+        "the table has {count} glyphs, and at most {limit} can be corrected"
     }
   }
 }

@@ -25,12 +25,15 @@ pub spec fn is_report(
     }
 }
 
-// Whether the list is right for pairs that are given by themselves, as corrections are.
-pub spec fn is_report_of_pairs(all: [Refusal], pairs: [Pair], glyph_count: Int) -> Bool {
-  are_in_order(all)
-    and names_each_unknown(all, pairs, glyph_count)
-    and names_each_conflict(all, pairs)
-    and every refusal in all { is_true_of_pairs(refusal, pairs, glyph_count) }
+pub spec fn is_report_of_corrections(all: [Refusal], pairs: [Pair], glyph_count: Size) -> Bool {
+  if glyph_count > 2_000_000 {
+    all == [:too_many_glyphs(glyph_count, 2_000_000)]
+  } else {
+    are_in_order(all)
+      and names_each_unknown(all, pairs, glyph_count)
+      and names_each_conflict(all, pairs)
+      and every refusal in all { is_true_of_pairs(refusal, pairs, glyph_count) }
+  }
 }
 
 pub spec fn are_in_order(refusals: [Refusal]) -> Bool {
@@ -50,6 +53,7 @@ pub spec fn place(refusal: Refusal) -> (Int, Int) {
     :unknown_mapped_glyph(mapping, _) => (5, mapping)
     :mapping_conflict(mapping, _) => (6, mapping)
     :unknown_fallback(_) => (7, 0)
+    :too_many_glyphs(_, _) => (8, 0)
   }
 }
 

@@ -119,6 +119,34 @@ fn check_map(name: Str, step: Int, run_count: Int) {
   Console.print("  all characters {found_at - opened_at}, as one line {set_at - found_at}")
 }
 
+// This takes no bits.
+data Fixed { advance: Int where it == 600 }
+
+// Corrects the largest font that can be, and one that has a glyph more.
+fn check_limit() {
+  glyphs = List.filled(2_000_001, Fixed { advance: 600 })
+  corrections = [Pair { left: 0, right: 1, value: -5 }]
+  largest = Font<Fixed>.open(glyphpack.pack(glyphs[1..]).bytes)
+  start = Clock.monotonic()
+  corrected = largest.correct(corrections)
+  Console.print("limit: correct {largest.glyph_count()} glyphs {Clock.monotonic() - start}")
+  font = Font<Fixed>.open(corrected.bytes)
+  if corrected.bytes.size != 500_090 or font.kerning(0, 1) != -5 or font.kerning(1, 0) != 0 {
+    panic("limit: {corrected.layout}")
+  }
+
+  too_large = Font<Fixed>.open(glyphpack.pack(glyphs).bytes)
+  _ = too_large.correct(corrections) catch refusals {
+    if "{refusals}" == "the table has 2000001 glyphs, and at most 2000000 can be corrected" {
+      return
+    }
+
+    panic("limit: {refusals}")
+  }
+
+  panic("limit: a table of 2,000,001 glyphs is corrected")
+}
+
 fn main() {
   // A thousand glyphs all kern with one another, in 100 left classes and 80 right ones.
   dense = List.filled_by(1000 * 1000, i => {
@@ -135,4 +163,6 @@ fn main() {
   // The glyphs start again from 0 seventeen times, and the gap in the characters splits one run.
   check_map("in order", step: 1, run_count: 19)
   check_map("scattered", step: 2, run_count: 1_112_064)
+
+  check_limit()
 }

@@ -193,3 +193,14 @@ test "a forged table of a trillion glyphs opens, and is refused any corrections"
         == ["the table has 1099511627776 glyphs, and at most 2000000 can be corrected"]
   }
 }
+
+test "at the limit, it's the corrections that are judged" {
+  unknown = pairs_of([(0, -1, -5)])
+  expect Font<Fixed>.open(forged(2_000_000)).correct(unknown) fails Refusals {
+    all: [:unknown_glyph(0, -1)],
+  }
+
+  expect Font<Fixed>.open(forged(2_000_001)).correct(unknown) fails Refusals {
+    all: [:too_many_glyphs(2_000_001, 2_000_000)],
+  }
+}
