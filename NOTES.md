@@ -2,6 +2,7 @@
 
 ## Open questions
 - Is it all right that arithmetic on a Duration or an i128 can still panic, if that value comes from a constant or a function? With `const frame = 16ms`, `frame * advance / step < frame` panics when `step` is 0. Stet treats that operator as a call, and a condition's source doesn't show a constant's type. To rule it out, the build would have to stop for all arithmetic between a field and a constant or a call, such as `advance + margin`. I took it to be within rule 6's exception.
+- Is it all right that a glyph is refused if a product in its type's claim doesn't fit an i128? That takes something like five u32s multiplied together, and goes against rule 3. It's Stet's own test of the claim that refuses the glyph, and the package can't build a record without it.
 
 ## Rules that must always hold
 1. If my type builds, each field takes the fewest bits that hold every value in its declared range. That's the range from the conditions that README.md says are read, and any other condition saves no bits.

@@ -1,4 +1,5 @@
 # Reviews
+Bugs 1 to 7 below are fixed, and correcting now refuses a table that's too large. The owner left the other questions as built.
 
 ## 2027-01-07, of 3279f33
 I read the code and its claims, and called the package from scratch programs that import it.
