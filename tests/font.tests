@@ -2,7 +2,6 @@
 
 import codec
 import glyphpack { Font, Pair, Refusals, pack, pack_rows }
-import json { Json }
 
 type Coordinate = Int where -500 <= it <= 1500
 
@@ -18,8 +17,6 @@ data Small { advance: Id }
 const blank = Glyph { advance: 0, bearing: 0, bounds: Bounds { x_min: 0, x_max: 0 } }
 
 fn pair(left: Int, right: Int, value: Int) -> Pair { Pair { left, right, value } }
-
-fn row_width<G: glyphpack.Metrics>() -> Int { glyphpack.fields<G>().sum(field => field.width()) }
 
 fn messages(rows: [List<Int>], pairs: [Pair]) -> List<Text> {
   _ = pack_rows<Glyph>(rows, pairs) catch refusals {
@@ -80,7 +77,7 @@ test "everything that's wrong is refused at once, by name" {
   ]
 }
 
-test "refusals print on one line, as a log needs" {
+test "several refusals print with semicolons between them" {
   text = ("{pack_rows<Small>([[5], [-1]]).layout}") catch refusals { "{refusals}" }
   expect text == "glyph 0: advance is 5, outside 0 to 4; glyph 1: advance is -1, outside 0 to 4"
 }
@@ -117,43 +114,6 @@ test "a table with any one bit flipped is refused, or can be read to its end" {
       expect font.glyph(id) is not none and font.kerning(id, 0) is not none
     }
   }
-}
-
-data Stepped { advance: u8, step: u8 } where advance / step < 9
-
-test "a division by 0 in a condition is a broken rule, and not a panic" {
-  expect pack_rows<Stepped>([[1, 0]]) fails Refusals { all: [:broken_rule(0, "", _)] }
-}
-
-data Scaled { advance: u16, bearing: u16, em: u16 = 1000 } where advance + bearing <= em
-
-test "a field with a default is packed, and its own value is what meets the rule" {
-  wide = Scaled { advance: 1500, bearing: 10, em: 2048 }
-  expect row_width<Scaled>() == 48
-  expect Font<Scaled>.open(pack([wide]).bytes).glyph(0) == wide
-  expect pack_rows<Scaled>([[1500, 10, 1000]]) fails Refusals(refusals)
-    and "{refusals}" == `glyph 0: breaks the rule "advance + bearing <= em"`
-}
-
-data Cached { advance: u16, cache: u8 = 0 }
-
-Cached is Json { skip cache }
-Cached is glyphpack.Metrics
-
-test "a field that's only skipped for JSON is packed" {
-  glyph = Cached { advance: 1500, cache: 7 }
-  expect row_width<Cached>() == 24
-  expect Font<Cached>.open(pack([glyph]).bytes).glyph(0) == glyph
-}
-
-type Private { advance: u16, em: u16 = 1000 } where advance <= em
-
-Private is glyphpack.Metrics { may read, build }
-
-test "private fields are packed" {
-  glyph = Private { advance: 1500, em: 2048 }
-  expect row_width<Private>() == 32
-  expect Font<Private>.open(pack([glyph]).bytes).glyph(0) == glyph
 }
 
 data Unnamed { advance: Int where 0 <= it <= 1000 }

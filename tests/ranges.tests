@@ -1,13 +1,7 @@
 // A range that's declared on the record, in the forms that designers write.
 
-import glyphpack { Font, Metrics, pack, pack_rows }
-
-fn widths<G: Metrics>() -> List<Int> { glyphpack.fields<G>().map(field => Int(field.width())) }
-
-fn refusal<G: Metrics>(row: List<Int>) -> Text {
-  _ = pack_rows<G>([row]) catch refusals { return "{refusals}" }
-  ""
-}
+import glyphpack { Metrics, pack_rows }
+import ./probes { comes_back, ranges, refusal }
 
 fn metrics_size<G: Metrics>(row: List<Int>) -> Int {
   metrics = pack_rows<G>(List.filled(5000, row)).layout.metrics
@@ -18,13 +12,13 @@ data Joined { advance: i16, bearing: i16 } where 0 <= advance <= 1000 and -128 <
 data Listed { advance: i16, bearing: i16 } where 0 <= advance <= 1000, -128 <= bearing <= 127
 
 test "ranges with commas between them" {
-  expect widths<Listed>() == [10, 8]
+  expect ranges<Listed>() == [("advance", 0, 1000, 10), ("bearing", -128, 127, 8)]
   expect refusal<Listed>([1001, 0]) == "glyph 0: advance is 1001, outside 0 to 1000"
   expect metrics_size<Listed>([600, -4]) == 11_250
 }
 
 test "ranges that are joined by `and`" {
-  expect widths<Joined>() == [10, 8]
+  expect ranges<Joined>() == [("advance", 0, 1000, 10), ("bearing", -128, 127, 8)]
   expect refusal<Joined>([1001, 0]) == "glyph 0: advance is 1001, outside 0 to 1000"
   expect pack_rows<Joined>([[600, -4]]) == pack_rows<Listed>([[600, -4]])
 }
@@ -33,7 +27,7 @@ data Extent { low: i16, high: i16 }
 data Boxed { box: Extent } where 0 <= box.low <= 900, 0 <= box.high <= 900
 
 test "the range of a field inside another" {
-  expect widths<Boxed>() == [10, 10]
+  expect ranges<Boxed>() == [("box.low", 0, 900, 10), ("box.high", 0, 900, 10)]
   expect refusal<Boxed>([0, 901]) == "glyph 0: box.high is 901, outside 0 to 900"
 }
 
@@ -41,8 +35,8 @@ data Chained { x_min: i16, x_max: i16 } where 0 <= x_min <= x_max <= 900
 data Unchained { x_min: i16, x_max: i16 } where 0 <= x_min <= 900, 0 <= x_max <= 900, x_min <= x_max
 
 test "a chain's ends limit each field in it" {
-  expect widths<Unchained>() == [10, 10]
-  expect widths<Chained>() == [10, 10]
+  expect ranges<Unchained>() == [("x_min", 0, 900, 10), ("x_max", 0, 900, 10)]
+  expect ranges<Chained>() == [("x_min", 0, 900, 10), ("x_max", 0, 900, 10)]
   expect refusal<Chained>([0, 901]) == "glyph 0: x_max is 901, outside 0 to 900"
   expect refusal<Chained>([5, 4]) == `glyph 0: breaks the rule "0 <= x_min <= x_max <= 900"`
 }
@@ -52,28 +46,28 @@ type Advance = Int where 0 <= it <= 4000
 data Narrowed { advance: Advance, bearing: i8 } where advance <= 1000 and bearing >= 0
 
 test "the record narrows a type's wider range" {
-  expect widths<Narrowed>() == [10, 7]
+  expect ranges<Narrowed>() == [("advance", 0, 1000, 10), ("bearing", 0, 127, 7)]
   expect refusal<Narrowed>([0, -1]) == "glyph 0: bearing is -1, outside 0 to 127"
 }
 
 data Centered { bearing: i16 } where bearing.abs() <= 100
 
 test "a limit on the absolute value" {
-  expect widths<Centered>() == [8]
+  expect ranges<Centered>() == [("bearing", -100, 100, 8)]
   expect refusal<Centered>([-32768]) == "glyph 0: bearing is -32768, outside -100 to 100"
 }
 
 data Related { x_min: i16, x_max: i16 } where x_min <= x_max, x_max - x_min <= 1000
 
 test "conditions that relate fields are enforced, and save no bits" {
-  expect widths<Related>() == [16, 16]
+  expect ranges<Related>() == [("x_min", -32768, 32767, 16), ("x_max", -32768, 32767, 16)]
   expect refusal<Related>([5, 4]) == `glyph 0: breaks the rule "x_min <= x_max"`
 }
 
 data Even { advance: i16 } where 0 <= advance <= 1000, advance % 2 == 0
 
 test "another condition beside a range is enforced" {
-  expect widths<Even>() == [10]
+  expect ranges<Even>() == [("advance", 0, 1000, 10)]
   expect refusal<Even>([5]) == `glyph 0: breaks the rule "advance % 2 == 0"`
 }
 
@@ -81,13 +75,17 @@ type Near = i8 where -100 <= it <= 100
 
 data Bracketed { a: Near, b: Near } where (((a))) <= ((9)) and Int((b)).abs() <= 3
 
-test "extra parentheses don't hide a range" { expect widths<Bracketed>() == [7, 3] }
+test "extra parentheses don't hide a range" {
+  expect ranges<Bracketed>() == [("a", -100, 9, 7), ("b", -3, 3, 3)]
+}
 
 fn scaled<factor>(value: Int) -> Int { factor * value }
 
 data Scaled { a: Near, b: Near } where 0 <= a <= scaled<2>(b)
 
-test "a call's type arguments don't hide the range beside it" { expect widths<Scaled>() == [7, 8] }
+test "a call's type arguments don't hide the range beside it" {
+  expect ranges<Scaled>() == [("a", 0, 100, 7), ("b", -100, 100, 8)]
+}
 
 const marks_are_on = true
 
@@ -95,20 +93,16 @@ data Marked { is_mark: Bool, is_base: Bool, is_on: Bool where it }
   where is_mark == marks_are_on, Int(is_base) <= 0
 
 test "a Bool takes one bit, whatever is said of it" {
-  expect widths<Marked>() == [1, 1, 1]
+  expect ranges<Marked>() == [("is_mark", 0, 1, 1), ("is_base", 0, 1, 1), ("is_on", 0, 1, 1)]
   expect refusal<Marked>([1, 0, 1]) == ""
   expect refusal<Marked>([1, 1, 1]) == `glyph 0: breaks the rule "Int(is_base) <= 0"`
-}
-
-fn comes_back<G: Metrics + Equal + Copy>(glyph: G) -> Bool {
-  Font<G>.open(pack([glyph]).bytes).glyph(0) == glyph
 }
 
 data Spacing { advance: i16, is_mark: Bool }
   where if is_mark { advance == 0 } and 0 <= advance <= 1000
 
 test "a range after an `if` with no `else` is found" {
-  expect widths<Spacing>() == [10, 1]
+  expect ranges<Spacing>() == [("advance", 0, 1000, 10), ("is_mark", 0, 1, 1)]
   expect refusal<Spacing>([1001, 0]) == "glyph 0: advance is 1001, outside 0 to 1000"
 }
 
@@ -129,7 +123,13 @@ data Wrapped { advance: Tracked, ink: Ink, shared: Frozen<Extent> }
     0 <= shared.high <= 7
 
 test "a range on the `.value` of a distinct type is found" {
-  expect widths<Wrapped>() == [10, 10, 10, 2, 3]
+  expect ranges<Wrapped>() == [
+    ("advance", 0, 1000, 10),
+    ("ink.low", 0, 900, 10),
+    ("ink.high", 0, 900, 10),
+    ("shared.low", 0, 3, 2),
+    ("shared.high", 0, 7, 3),
+  ]
   expect refusal<Wrapped>([1001, 0, 0, 0, 0]) == "glyph 0: advance is 1001, outside 0 to 1000"
 }
 
@@ -139,7 +139,11 @@ type Variation = distinct Delta
 data Varying { delta: Variation } where 0 <= delta.value.low <= 9
 
 test "such a range doesn't go to a field that's called `value`" {
-  expect widths<Varying>() == [16, 16, 4]
+  expect ranges<Varying>() == [
+    ("delta.value.low", -32768, 32767, 16),
+    ("delta.value.high", -32768, 32767, 16),
+    ("delta.low", 0, 9, 4),
+  ]
   delta = Variation(Delta { value: Extent { low: -200, high: 0 }, low: 9 })
   expect comes_back(Varying { delta })
 }

@@ -1,12 +1,12 @@
 // A type that skips a field for this package stops the build. test/importer.sh tries real builds.
 
 import glyphpack { Metrics }
-import /src/metrics
+import ./probes { build_error }
 
 fn expect_stopped_by<G: Metrics>(name: Str) {
   message = "{name} is skipped, and a skipped field wouldn't come back. "
     + "Stop skipping it, or keep it in a list beside the metrics."
-  expect metrics.checked_fields<G>() fails Refused(refused) and refused.message == message
+  expect build_error<G>() == message
 }
 
 data Scaled { advance: u16, bearing: u16, em: u16 = 1000 } where advance + bearing <= em
