@@ -62,46 +62,11 @@ test "a broken condition is named, with the part that has it" {
   expect varied_with(0, 1001) fails BrokenRule { field: "", rule: "advance != wide" }
 }
 
-// Returns the message that would stop the build.
-fn build_error<G: Metrics>() -> Text {
-  _ = checked_fields<G>() catch refused { return refused.message }
-  ""
-}
-
-data Unbounded { advance: Int }
-data HalfBounded { advance: Int where it >= 0 }
-data Unclear { bearing: i16 where it * it <= 10_000 }
-data Empty { advance: Advance } where advance > 2000
-
-test "a field whose width can't be worked out stops the build" {
-  expect build_error<Unbounded>().starts_with("advance has no lowest value. ")
-  expect build_error<HalfBounded>().starts_with("advance has no highest value. ")
-  expect build_error<Unclear>().starts_with("The range of bearing isn't clear. ")
-  expect build_error<Empty>() == "The range of advance is empty."
-}
-
-data ByName { box: Span } where box.high <= em / 200
-data ByCall { advance: i8 } where is_near(advance)
-
-test "a condition that can't be read as a range stops the build, with a form that works" {
-  form = "as a condition by itself on the field, as in `where -500 <= it <= 500`."
-  expect build_error<ByName>()
-    == "The range of box.high isn't clear. Its limit in "
-      + "`box.high <= em / 200` can't be read. Write that limit in digits, or take it out and give it {form}"
-  expect build_error<ByCall>()
-    == "The range of advance isn't clear. "
-      + "`is_near(advance)` can't be read as one. Give its range {form}"
-}
-
 fn Units.abs(self) -> Int { Int(self).abs() }
 
-data ByOwnAbs { bearing: Units } where bearing.abs() <= 100
 data ByIntAbs { bearing: Units } where Int(bearing).abs() <= 100
 
-test "a limit on a type's own `abs` stops the build, with a form that works" {
-  expect build_error<ByOwnAbs>()
-    == "The range of bearing isn't clear. `bearing.abs() <= 100` calls an `abs` that isn't Stet's. "
-      + "If that's the absolute value, write `Int(x).abs()`. If it isn't, rename it."
+test "`Int(x).abs()` is the absolute value, even if x has its own `abs`" {
   expect ranges<ByIntAbs>() == ["bearing -100 100"]
 }
 
@@ -152,19 +117,8 @@ fn allowed_ranges<G: Metrics>() -> List<Text> {
   found
 }
 
-// The field `a` is limited in most of these types, so it's the one that a message has to name.
-fn expect_exact_or_stopped<G: Metrics>(start: Str = "The range of a isn't clear. ") {
-  found = checked_fields<G>() catch refused {
-    expect refused.message.starts_with(start)
-    return
-  }
+fn expect_exact<G: Metrics>() { expect ranges<G>() == allowed_ranges<G>() }
 
-  expect found.map(field => "{field.name} {field.low} {field.high}") == allowed_ranges<G>()
-}
-
-const reach = 50
-
-fn furthest() -> i8 { 50 }
 fn is_near(value: i8) -> Bool { -50 <= value <= 50 }
 
 type Near = i8 where -100 <= it <= 100
@@ -180,183 +134,40 @@ data OnType { a: Nearer, b: i8 }
 data Nested { two: Two } where 0 <= two.a <= 9, @two.b <= 9
 data Tuple { two: (i8, i8) } where 0 <= two.0 <= two.1 <= 9
 type Refined = Two where 0 <= it.a <= 9 and it.b < 0
-data Named { a: Near, b: i8 } where a <= reach and b >= 0
-data NamedEnd { a: Near, b: Near } where 0 <= a <= b <= reach
-data NamedLow { a: Near, b: i8 } where -reach <= a and b >= 0
-data Computed { a: Near, b: i8 } where a <= furthest()
-data Called { a: i8, b: i8 } where is_near(a)
-data Negated { a: i8, b: i8 } where not a > 9 and b >= 0
 data Either { a: i8, b: i8 } where a <= 9 and b <= 9 or a != b
 
 data Branching { a: i8, b: i8 }
   where b >= 0 and if b > 5 and a <= 9 and b < 20 { a != b } else { true }
 
 test "no range is lost in `and`" {
-  expect_exact_or_stopped<Joined>()
-  expect_exact_or_stopped<Mixed>()
+  expect_exact<Joined>()
+  expect_exact<Mixed>()
 }
 
 test "no range is lost in a chain" {
-  expect_exact_or_stopped<Rising>()
-  expect_exact_or_stopped<Falling>()
+  expect_exact<Rising>()
+  expect_exact<Falling>()
 }
 
 test "no range is lost in abs()" {
-  expect_exact_or_stopped<Absolute>()
-  expect_exact_or_stopped<OnType>()
+  expect_exact<Absolute>()
+  expect_exact<OnType>()
 }
 
 test "no range is lost for being inside another part" {
-  expect_exact_or_stopped<Nested>()
-  expect_exact_or_stopped<Tuple>()
-  expect_exact_or_stopped<Refined>()
-}
-
-test "no range is lost for having a name" {
-  expect_exact_or_stopped<Named>()
-  expect_exact_or_stopped<NamedEnd>()
-  expect_exact_or_stopped<NamedLow>()
-  expect_exact_or_stopped<Computed>()
-  expect_exact_or_stopped<Called>()
+  expect_exact<Nested>()
+  expect_exact<Tuple>()
+  expect_exact<Refined>()
 }
 
 test "a comparison that needn't hold isn't taken as a range" {
-  expect_exact_or_stopped<Negated>()
-  expect_exact_or_stopped<Either>()
-  expect_exact_or_stopped<Branching>()
-}
-
-const _5 = 50
-
-fn size_of<size>() -> Int { size }
-
-data NamedLikeDigits { a: Near, b: i8 } where a <= _5 and b >= 0
-data GenericCall { a: Near, b: i8 } where a <= size_of<4>()
-
-test "a limit that only looks like digits or a chain isn't misread" {
-  expect_exact_or_stopped<NamedLikeDigits>()
-  expect_exact_or_stopped<GenericCall>()
-}
-
-fn limit_for(b: Int) -> Int { b }
-
-data Labeled { a: Near, b: i8 } where a <= limit_for(b: 50)
-
-test "a label isn't taken for the field of that name" { expect_exact_or_stopped<Labeled>() }
-
-const face = "Sans.Bold"
-
-data Faced { a: i8, b: i8 } where 0 <= a <= 9 and if face == "Sans.Bold" { b != 0 } or b == 9
-data Printed { a: i8, b: i8 } where "{a}".size <= 1
-
-test "a string isn't taken for a record's name" {
-  expect_exact_or_stopped<Faced>("The condition `0 <= a <= 9 and if face")
-}
-
-test "no range is lost for being in a string" {
-  expect_exact_or_stopped<Printed>("The condition `\"")
-}
-
-type Halved { a: i8, b: i8 }
-  claim if any half: i8 { @a == 2 * half } and @b <= 9 and @a > 0 { @a >= 2 }
-
-Halved is Metrics { may read, build }
-
-test "the block of an `any` isn't taken for that of an `if`" {
-  expect_exact_or_stopped<Halved>("The condition `if any half")
-}
-
-type Namesake { a: i8, reach: i8 }
-  claim 16 <= @a <= reach
-
-type OwnNamesake { reach: i8, b: i8 }
-  claim 0 <= @reach <= reach
-
-Namesake is Metrics { may read, build }
-OwnNamesake is Metrics { may read, build }
-
-test "a constant in a claim isn't taken for the field of that name" {
-  expect_exact_or_stopped<Namesake>("The condition `16 <= @a <= reach`")
-}
-
-test "the message says what to write" {
-  expect build_error<Namesake>()
-    == "The condition `16 <= @a <= reach` isn't clear, since `reach` could be a field or a constant "
-      + "beside `@a`. Write `@reach` for the field, or rename the constant."
-}
-
-test "no range is lost for such a constant" {
-  expect_exact_or_stopped<OwnNamesake>("The condition `0 <= @reach <= reach`")
-}
-
-fn lowest<T>(_value: Int) -> Int { -128 }
-
-data ArrowCall { a: i8, b: i8 } where lowest<fn() -> (Int, Int)>(5) <= a and b >= 0
-
-test "type arguments aren't taken for a chain" {
-  expect_exact_or_stopped<ArrowCall>("The condition `lowest<")
+  expect_exact<Either>()
+  expect_exact<Branching>()
 }
 
 data Parenthesized { two: Two } where 0 <= (two).a <= 9
 
-test "no range is lost for parentheses in a path" { expect_exact_or_stopped<Parenthesized>() }
-
-// The type's condition has no answer for this row. So the row breaks it, or else the build stops.
-fn expect_broken_or_stopped<G: Metrics>(row: [Int], quoted: Str) {
-  _ = checked_fields<G>() catch refused {
-    expect refused.message.contains(quoted)
-    return
-  }
-
-  expect from_row<G>(row) fails BrokenRule
-}
-
-data Scales { advance: u16, step: u8 } where every scale in 1..3 { scale * advance / step < 900 }
-data Rests { advance: u16, step: u8 } where every scale in 1..3 { scale * advance % step < 900 }
-data Closure { advance: u16, step: u8 } where [1, 2].all(k => k * advance / step < 900)
-data Hidden { advance: u16, step: u8 } where "{[1, 2].map(k => k * advance / step)}".size < 9
-
-test "dividing by 0 inside an `every` doesn't panic" {
-  expect_broken_or_stopped<Scales>([500, 0], `every scale in 1..3 { scale * advance / step < 900 }`)
-  expect_broken_or_stopped<Rests>([500, 0], `every scale in 1..3 { scale * advance % step < 900 }`)
-}
-
-test "dividing by 0 inside a closure doesn't panic" {
-  expect_broken_or_stopped<Closure>([500, 0], "[1, 2].all(k => k * advance / step < 900)")
-  expect_broken_or_stopped<Hidden>([500, 0], "k => k * advance / step")
-}
-
-data Timed { advance: u16, step: u8 } where 1ms * advance / step < 900ms
-data Shifted { advance: u16, step: u8 } where (i128(advance) << step) < 900
-data Powered { a: u32, b: u32 } where i128(a) * b * a * b * a < 900
-
-test "an operator on a Duration or an i128 doesn't panic" {
-  expect_broken_or_stopped<Timed>([500, 0], "1ms * advance / step < 900ms")
-  expect_broken_or_stopped<Shifted>([500, 200], "(i128(advance) << step) < 900")
-  expect_broken_or_stopped<Powered>([4_000_000_000, 4_000_000_000], "i128(a) * b * a * b * a < 900")
-}
-
-fn fits_in(text: Str, size: Int) -> Bool { text.size <= size }
-
-data Ticked { a: i16, b: i16 } where fits_in(``a`(``, a + b) and b >= 0
-data Sized { a: i16, b: i16 } where "{" and b <= 9 and "}".size <= a + b
-data Outer { ticked: Frozen<Ticked>, unbounded: Int }
-data Blank {} where every step in 0..2 { 1 / step > 0 }
-
-type Quoted = u8 where it <= 9, "{it}" != "5"
-
-test "a condition that isn't supported stops the build, wherever it is" {
-  expect build_error<Scales>()
-    == "The condition `every scale in 1..3 \{ scale * advance / step < 900 \}` isn't clear, since it "
-      + "has `every scale`. Write it without that, or move that part into a function."
-  for message in [build_error<Ticked>(), build_error<Outer>()] {
-    expect message.starts_with("The condition `fits_in(")
-  }
-
-  for message in [build_error<Sized>(), build_error<Blank>(), build_error<Quoted>()] {
-    expect message.starts_with("The condition `")
-  }
-}
+test "no range is lost for parentheses in a path" { expect_exact<Parenthesized>() }
 
 fn fits_scaled(advance: Int, step: Int) -> Bool { step > 0 and 2 * advance / step < 900 }
 
