@@ -1,85 +1,76 @@
-// Conditions whose source is easy to misread.
+// Conditions that aren't ranges. They save no bits, but packing and opening enforce them.
 
-import glyphpack { Font, Metrics, Refusals, pack, pack_rows }
-import ./probes { comes_back, ranges, refusal }
+import glyphpack { Font, Refusals, pack, pack_rows }
+import /src/metrics { BrokenRule, from_row }
+import ./probes { ranges, refusal }
+import ./varied { Advance, Span, Varied, em }
 
-type Highs { advance: u16, bearing: u8 }
-  claim @advance <= 1000, @bearing <= 127
+data Related { x_min: i16, x_max: i16 } where x_min <= x_max, x_max - x_min <= 1000
 
-Highs is Metrics { may read, build }
-
-test "each part of a claim with commas limits its own field" {
-  expect ranges<Highs>() == [("advance", 0, 1000, 10), ("bearing", 0, 127, 7)]
-  expect comes_back(Highs { advance: 667, bearing: 14 })
-  expect refusal<Highs>([667, 128]) == "glyph 0: bearing is 128, outside 0 to 127"
+test "conditions that relate fields are enforced, and save no bits" {
+  expect ranges<Related>() == [("x_min", -32768, 32767, 16), ("x_max", -32768, 32767, 16)]
+  expect refusal<Related>([5, 4]) == `glyph 0: breaks the rule "x_min <= x_max"`
 }
 
-type Opposed { advance: u16, bearing: u8 }
-  claim @advance <= 1000, @bearing >= 1
+data Even { advance: i16 } where 0 <= advance <= 1000, advance % 2 == 0
 
-Opposed is Metrics { may read, build }
-
-test "no range is lost at a claim's comma" {
-  expect ranges<Opposed>() == [("advance", 0, 1000, 10), ("bearing", 1, 255, 8)]
-  expect refusal<Opposed>([1001, 1]) == "glyph 0: advance is 1001, outside 0 to 1000"
-  expect refusal<Opposed>([5, 0]) == "glyph 0: bearing is 0, outside 1 to 255"
+test "another condition beside a range is enforced" {
+  expect ranges<Even>() == [("advance", 0, 1000, 10)]
+  expect refusal<Even>([5]) == `glyph 0: breaks the rule "advance % 2 == 0"`
 }
 
-type Ends { advance: u16, bearing: u8 }
-  claim 0 <= @advance <= 1000, 0 <= @bearing <= 127
+fn is_near(value: i8) -> Bool { -50 <= value <= 50 }
 
-Ends is Metrics { may read, build }
+type Near = i8 where -100 <= it <= 100
 
-test "chains with a comma between them are two chains" {
-  expect pack_rows<Ends>([[667, 14]]) == pack_rows<Highs>([[667, 14]])
+data Unchanged { span: Span, near: Near, step: u8, is_mark: Bool }
+  where -5 <= span.low <= span.high <= 99,
+    is_near(near) or near % 2 == 0,
+    near * near > 3,
+    step % 4 == 0,
+    step != 8,
+    not is_mark
+
+test "conditions that add nothing to the ranges don't change them" {
+  expect ranges<Unchanged>() == [
+    ("span.low", -5, 5, 4),
+    ("span.high", -5, 9, 4),
+    ("near", -100, 100, 8),
+    ("step", 0, 255, 8),
+    ("is_mark", 0, 1, 1),
+  ]
 }
 
-type Looser { advance: u16, bearing: u8 }
-  claim @advance > 5 or @bearing > 5, min(@advance, @bearing) <= 9, @bearing <= 127, "too far"
+data Repeated { x_min: Advance, x_max: Advance, gap: i8 }
+  where 0 <= x_min <= x_max <= 2 * em, gap.abs() > 1
 
-Looser is Metrics { may read, build }
-
-test "a claim's comma binds more loosely than `or`, and isn't one in a call" {
-  expect ranges<Looser>() == [("advance", 0, 65535, 16), ("bearing", 0, 127, 7)]
+test "conditions that can't be read don't stop a type that allows the ends of its ranges" {
+  expect ranges<Repeated>()
+    == [("x_min", 0, 2000, 11), ("x_max", 0, 2000, 11), ("gap", -128, 127, 8)]
 }
 
-data Exempt { advance: i16, kind: u8 }
-  where 0 <= advance <= 1000
-      and (match kind {
-        0 if advance > 0 => false
-        else => true
-      })
-    or kind == 9
-
-test "an `if` on an arm doesn't hide the `or` after it" {
-  expect ranges<Exempt>()[0] == ("advance", -32768, 32767, 16)
-  expect comes_back(Exempt { advance: 3000, kind: 9 })
-  expect refusal<Exempt>([3000, 8]).starts_with("glyph 0: breaks the rule ")
+fn varied_with(column: Int, value: Int) -> Varied {
+  var row: List<Int> = [0, 1001, 2, -3, 7, 10, 1, 2, -9, 4]
+  row[column] = value
+  from_row<Varied>(row)
 }
 
-data Kinded { advance: i16, kind: u8 }
-  where if kind > 0 {
-    match kind {
-      1 if advance > 0 => false
-      else => true
-    }
-  } and 0 <= advance <= 1000
-
-test "an `if` on an arm doesn't hide the range after it" {
-  expect ranges<Kinded>()[0] == ("advance", 0, 1000, 10)
-  expect refusal<Kinded>([1001, 0]) == "glyph 0: advance is 1001, outside 0 to 1000"
-  expect refusal<Kinded>([5, 1]).starts_with("glyph 0: breaks the rule ")
-  expect comes_back(Kinded { advance: 1000, kind: 2 })
+test "a broken condition is named, with the part that has it" {
+  expect varied_with(7, 9).span == Span { low: 1, high: 9 }
+  expect varied_with(9, 5) fails BrokenRule { field: "anchor.1", rule: "has to be even" }
+  expect varied_with(7, 0) fails BrokenRule { field: "span", rule: "low <= high" }
+  expect varied_with(0, 1001) fails BrokenRule { field: "", rule: "advance != wide" }
 }
 
-data Matched { advance: i16, kind: u8 }
-  where (match kind {
-    0 if advance > 0 => false
-    else => true
-  }) and 0 <= advance <= 1000
+type Id = Int where 0 <= it <= 4
 
-test "an `if` on an arm doesn't stop the build" {
-  expect ranges<Matched>()[0] == ("advance", 0, 1000, 10)
+data Loose { a: Id, b: Id }
+data Strict { a: Id, b: Id } where a <= b
+
+test "a glyph that breaks its type's rule is found when the table is opened" {
+  bytes = pack([Loose { a: 1, b: 2 }, Loose { a: 2, b: 1 }]).bytes
+  expect Font<Strict>.open(bytes) fails :broken_rule(1)
+  expect pack_rows<Strict>([[2, 1]]) fails Refusals { all: [:broken_rule(0, "", "a <= b")] }
 }
 
 data Stepped { advance: u16, step: u8 } where advance / step < 900
@@ -92,14 +83,12 @@ test "dividing by 0 breaks the rule, in a row or in a table" {
   expect Font<Stepped>.open(pack([Unchecked { advance: 500, step: 0 }]).bytes) fails :broken_rule(0)
 }
 
-const em = 1000
+fn fits_scaled(advance: Int, step: Int) -> Bool { step > 0 and 2 * advance / step < 900 }
 
-type Sized { advance: u16, em: u16 }
-  claim 16 <= @advance <= @em
+data Moved { advance: u16, step: u8 }
+  where advance <= 1000 and fits_scaled(advance, step), "too wide"
 
-Sized is Metrics { may read, build }
-
-test "a field in a claim is one, whatever constants there are" {
-  expect ranges<Sized>() == [("advance", 16, 65535, 16), ("em", 16, 65535, 16)]
-  expect comes_back(Sized { advance: em + 1, em: 2048 })
+test "a function that a condition calls is enforced, with the condition's own message" {
+  expect ranges<Moved>() == [("advance", 0, 1000, 10), ("step", 0, 255, 8)]
+  expect from_row<Moved>([500, 0]) fails BrokenRule { field: "", rule: "too wide" }
 }

@@ -86,15 +86,6 @@ test "a table isn't read as a record with other fields" {
   expect Font<Small>.open(pack([blank]).bytes) fails :other_fields
 }
 
-data Loose { a: Id, b: Id }
-data Strict { a: Id, b: Id } where a <= b
-
-test "a glyph that breaks its type's rule is found when the table is opened" {
-  bytes = pack([Loose { a: 1, b: 2 }, Loose { a: 2, b: 1 }]).bytes
-  expect Font<Strict>.open(bytes) fails :broken_rule(1)
-  expect pack_rows<Strict>([[2, 1]]) fails Refusals { all: [:broken_rule(0, "", "a <= b")] }
-}
-
 data Monospaced { advance: Int where it == 600 }
 
 test "a table that says it has 2^56 glyphs of no bits opens at once" {

@@ -1,7 +1,35 @@
-// A range that's declared on the record, in the forms that designers write.
+// The range that a field gets, from each way of declaring one.
 
 import glyphpack { Metrics, pack_rows }
 import ./probes { comes_back, ranges, refusal }
+import ./varied { Bare, Varied }
+
+test "a type without conditions has its own range" {
+  expect ranges<Bare>() == [
+    ("a", 0, 255, 8),
+    ("b", 0, 65535, 16),
+    ("c", 0, 4294967295, 32),
+    ("d", -128, 127, 8),
+    ("e", -32768, 32767, 16),
+    ("f", -2147483648, 2147483647, 32),
+    ("g", 0, 1, 1),
+  ]
+}
+
+test "a range is what all of the conditions on the way to a number allow" {
+  expect ranges<Varied>() == [
+    ("advance", 0, 2000, 11),
+    ("wide", 1001, 2000, 10),
+    ("even", 0, 100, 7),
+    ("units", -999, 999, 11),
+    ("fixed", 7, 7, 0),
+    ("narrowed", 10, 2000, 11),
+    ("span.low", -5, 5, 4),
+    ("span.high", -5, 9, 4),
+    ("anchor.0", -128, 127, 8),
+    ("anchor.1", 0, 100, 7),
+  ]
+}
 
 fn metrics_size<G: Metrics>(row: List<Int>) -> Int {
   metrics = pack_rows<G>(List.filled(5000, row)).layout.metrics
@@ -50,41 +78,17 @@ test "the record narrows a type's wider range" {
   expect refusal<Narrowed>([0, -1]) == "glyph 0: bearing is -1, outside 0 to 127"
 }
 
+data Ints { low: Int, high: Int, bearing: Int where it.abs() <= 100 } where 0 <= low <= high <= 900
+
+test "an Int can get both of its ends from any form that's read" {
+  expect ranges<Ints>() == [("low", 0, 900, 10), ("high", 0, 900, 10), ("bearing", -100, 100, 8)]
+}
+
 data Centered { bearing: i16 } where bearing.abs() <= 100
 
 test "a limit on the absolute value" {
   expect ranges<Centered>() == [("bearing", -100, 100, 8)]
   expect refusal<Centered>([-32768]) == "glyph 0: bearing is -32768, outside -100 to 100"
-}
-
-data Related { x_min: i16, x_max: i16 } where x_min <= x_max, x_max - x_min <= 1000
-
-test "conditions that relate fields are enforced, and save no bits" {
-  expect ranges<Related>() == [("x_min", -32768, 32767, 16), ("x_max", -32768, 32767, 16)]
-  expect refusal<Related>([5, 4]) == `glyph 0: breaks the rule "x_min <= x_max"`
-}
-
-data Even { advance: i16 } where 0 <= advance <= 1000, advance % 2 == 0
-
-test "another condition beside a range is enforced" {
-  expect ranges<Even>() == [("advance", 0, 1000, 10)]
-  expect refusal<Even>([5]) == `glyph 0: breaks the rule "advance % 2 == 0"`
-}
-
-type Near = i8 where -100 <= it <= 100
-
-data Bracketed { a: Near, b: Near } where (((a))) <= ((9)) and Int((b)).abs() <= 3
-
-test "extra parentheses don't hide a range" {
-  expect ranges<Bracketed>() == [("a", -100, 9, 7), ("b", -3, 3, 3)]
-}
-
-fn scaled<factor>(value: Int) -> Int { factor * value }
-
-data Scaled { a: Near, b: Near } where 0 <= a <= scaled<2>(b)
-
-test "a call's type arguments don't hide the range beside it" {
-  expect ranges<Scaled>() == [("a", 0, 100, 7), ("b", -100, 100, 8)]
 }
 
 const marks_are_on = true
@@ -96,21 +100,6 @@ test "a Bool takes one bit, whatever is said of it" {
   expect ranges<Marked>() == [("is_mark", 0, 1, 1), ("is_base", 0, 1, 1), ("is_on", 0, 1, 1)]
   expect refusal<Marked>([1, 0, 1]) == ""
   expect refusal<Marked>([1, 1, 1]) == `glyph 0: breaks the rule "Int(is_base) <= 0"`
-}
-
-data Spacing { advance: i16, is_mark: Bool }
-  where if is_mark { advance == 0 } and 0 <= advance <= 1000
-
-test "a range after an `if` with no `else` is found" {
-  expect ranges<Spacing>() == [("advance", 0, 1000, 10), ("is_mark", 0, 1, 1)]
-  expect refusal<Spacing>([1001, 0]) == "glyph 0: advance is 1001, outside 0 to 1000"
-}
-
-data Exempt { advance: i16, is_mark: Bool, is_wide: Bool }
-  where 0 <= advance <= 1000 and if is_mark { advance == 0 } or is_wide
-
-test "an `or` after an `if` with no `else` lets in more glyphs" {
-  expect comes_back(Exempt { advance: 3000, is_mark: false, is_wide: true })
 }
 
 type Tracked = distinct Advance
@@ -159,4 +148,14 @@ data Slanted { slant: Slant, turn: Turn } where slant.abs() <= 45, turn.abs() <=
 
 test "a type's own `abs` isn't taken for the absolute value" {
   expect comes_back(Slanted { slant: 350, turn: 350 })
+}
+
+type Units = distinct Int where -1000 < it < 1000
+
+fn Units.abs(self) -> Int { Int(self).abs() }
+
+data ByIntAbs { bearing: Units } where Int(bearing).abs() <= 100
+
+test "`Int(x).abs()` is the absolute value, even if x has its own `abs`" {
+  expect ranges<ByIntAbs>() == [("bearing", -100, 100, 8)]
 }

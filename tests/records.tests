@@ -1,8 +1,16 @@
-// Every field of a record is packed, even if it has a default or is private.
+// A record becomes a row and comes back, with every one of its fields.
 
 import glyphpack { Metrics }
 import json { Json }
+import /src/metrics { fields, from_row, to_row }
 import ./probes { comes_back, ranges, refusal }
+import ./varied { Bare, Varied }
+
+test "a record becomes a row that's in range, and comes back" (bare: Bare, varied: Varied) {
+  expect from_row<Bare>(to_row(bare)) == bare and from_row<Varied>(to_row(varied)) == varied
+  for i, value in to_row(bare) { expect fields<Bare>[i].holds(value) }
+  for i, value in to_row(varied) { expect fields<Varied>[i].holds(value) }
+}
 
 data Scaled { advance: u16, bearing: u16, em: u16 = 1000 } where advance + bearing <= em
 
