@@ -83,6 +83,29 @@ test "dividing by 0 breaks the rule, in a row or in a table" {
   expect Font<Stepped>.open(pack([Unchecked { advance: 500, step: 0 }]).bytes) fails :broken_rule(0)
 }
 
+const steps = [4, 8]
+
+data Indexed { advance: u16, step: u8 } where steps[step] <= advance and advance <= 1000
+
+test "so does an index that's out of range" {
+  expect ranges<Indexed>() == [("advance", 0, 1000, 10), ("step", 0, 255, 8)]
+  expect refusal<Indexed>([4, 0]) == ""
+  broken = `glyph 0: breaks the rule "steps[step] <= advance and advance <= 1000"`
+  expect refusal<Indexed>([3, 0]) == broken and refusal<Indexed>([9, 5]) == broken
+  expect refusal<Indexed>([1001, 1]) == "glyph 0: advance is 1001, outside 0 to 1000"
+}
+
+data Kinded { advance: u16, kind: u8 }
+  where match kind {
+    0 => advance == 0
+    else => true
+  }
+
+test "a refusal keeps its condition's line breaks" {
+  expect refusal<Kinded>([5, 0]).lines().map(line => line.trim())
+    == [`glyph 0: breaks the rule "match kind {`, "0 => advance == 0", "else => true", `}"`]
+}
+
 fn fits_scaled(advance: Int, step: Int) -> Bool { step > 0 and 2 * advance / step < 900 }
 
 data Moved { advance: u16, step: u8 }

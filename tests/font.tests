@@ -122,3 +122,31 @@ test "a table from a type that skipped its name opens as a record without one" {
   font = Font<Unnamed>.open(bytes)
   expect font.glyph(1)?.advance == 944 and font.kerning(0, 1) == -70
 }
+
+fn kerned_table() -> List<u8> {
+  pack([Unnamed { advance: 667 }, Unnamed { advance: 944 }], [pair(0, 1, -70)]).bytes
+}
+
+fn damage<G: glyphpack.Metrics>(bytes: [u8]) -> Text {
+  _ = Font<G>.open(bytes) catch damaged { return "{damaged}" }
+  ""
+}
+
+data Wider { advance: Int where 0 <= it <= 1001 }
+
+test "a table that doesn't open says why" {
+  bytes = kerned_table()
+  expect damage<Unnamed>(bytes[..3]) == "this isn't a glyph metrics table"
+  expect damage<Unnamed>(bytes[..90]) == "the table ends inside the part at byte 90"
+  expect damage<Unnamed>(concat([bytes, [0]])) == "there's more data after the table, at byte 91"
+  expect damage<Wider>(bytes) == "the table's fields aren't those of the type that it's read as"
+}
+
+test "opening goes by the order of the pairs' fields, and correcting puts their names right" {
+  var bytes = kerned_table()
+  bytes[84] = 'm'
+  expect bytes.contains("kernimg")
+
+  font = Font<Unnamed>.open(bytes)
+  expect font.kerning(0, 1) == -70 and font.correct([]).bytes == kerned_table()
+}

@@ -41,6 +41,18 @@ test "an unmapped character is set as the fallback, with its advance and kerning
   expect set(open(pack(glyphs, more_pairs, fallback: 0)), "AV") == ([0, 0], [0, 500], 1000)
 }
 
+data Blank {}
+
+test "a record may have no fields, if the caller gives each advance" {
+  blanks = List.filled(3, Blank {})
+  bytes = pack(blanks, pairs_of([(0, 1, -70)]), mappings_of([(65, 0), (66, 1)]), fallback: 2).bytes
+  expect bytes.size == 112
+
+  line = Font<Blank>.open(bytes).set_line("ABC", _ => 600)
+  expect line.glyphs.map(glyph => (glyph.id, glyph.position)) == [(0, 0), (1, 530), (2, 1130)]
+  expect line.width == 1730
+}
+
 test "a line is only too wide if a position or its width doesn't fit" {
   huge = pairs_of([(0, 1, 9_223_372_036_854_774_807), (1, 0, -3000)])
   font = open(pack(glyphs_of([1000, 1000]), huge, mappings_of([(65, 0), (66, 1)])))

@@ -51,6 +51,12 @@ test "ranges that are joined by `and`" {
   expect pack_rows<Joined>([[600, -4]]) == pack_rows<Listed>([[600, -4]])
 }
 
+data Shifted { advance: u16, bearing: u8 } where advance < 1 << 10, bearing <= 127
+
+test "a limit may have a `<<` if that comparison is all of its condition" {
+  expect ranges<Shifted>() == [("advance", 0, 1023, 10), ("bearing", 0, 127, 7)]
+}
+
 data Extent { low: i16, high: i16 }
 data Boxed { box: Extent } where 0 <= box.low <= 900, 0 <= box.high <= 900
 

@@ -39,11 +39,27 @@ data Named { a: Near, b: i8 } where a <= reach and b >= 0
 data NamedEnd { a: Near, b: Near } where 0 <= a <= b <= reach
 data NamedLow { a: Near, b: i8 } where -reach <= a and b >= 0
 
-test "a named limit stops the build, unless it's all that a condition on an own field says" {
+test "a named limit stops the build in a chain, beside an `and`, or on a field inside another" {
   expect build_error<ByName>() == unreadable_limit("box.high", "box.high <= em / 200")
   expect build_error<Named>() == unreadable_limit("a", "a <= reach and b >= 0")
   expect build_error<NamedEnd>() == unreadable_limit("a", "0 <= a <= b <= reach")
   expect build_error<NamedLow>() == unreadable_limit("a", "-reach <= a and b >= 0")
+}
+
+data Limits { em: Int }
+
+const limits = Limits { em: 1000 }
+
+data ByMember { advance: i16 where 0 <= it <= limits.em }
+
+type Claimed { advance: u16, bearing: u8 }
+  claim 0 <= @advance <= em
+
+Claimed is Metrics { may read, build }
+
+test "so does one that's a part of a constant, or is in a claim" {
+  expect build_error<ByMember>() == unreadable_limit("advance", "0 <= it <= limits.em")
+  expect build_error<Claimed>() == unreadable_limit("advance", "0 <= @advance <= em")
 }
 
 const _5 = 50
@@ -149,6 +165,12 @@ test "a Duration or an i128 stops the build, since an operator on it can panic" 
   expect build_error<Powered>() == unsupported("i128(a) * b * a * b * a < 900", "i128")
 }
 
+data JoinedShift { advance: u16, bearing: u8 } where advance < 1 << 10 and bearing <= 127
+
+test "a `<<` stops the build if it's beside an `and`" {
+  expect build_error<JoinedShift>() == unsupported("advance < 1 << 10 and bearing <= 127", "<<")
+}
+
 fn lowest<T>(_value: Int) -> Int { -128 }
 
 data ArrowCall { a: i8, b: i8 } where lowest<fn() -> (Int, Int)>(5) <= a and b >= 0
@@ -190,4 +212,36 @@ test "a constant in a claim stops the build if it has a field's name" {
   expect build_error<Namesake>() == "The condition `16 <= @a <= reach` {reason} `@a`. {advice}"
   expect build_error<OwnNamesake>()
     == "The condition `0 <= @reach <= reach` {reason} `@reach`. {advice}"
+}
+
+// A type has several reasons to stop the build.
+
+fn is_small(number: Int) -> Bool { number < 100 }
+
+data FourFaults { bearing: i16, size: Int, em: u16 = 1000 }
+  where is_small(bearing), "{bearing}" != "5"
+
+data ThreeFaults { bearing: i16, size: Int, em: u16 = 1000 }
+  where is_small(bearing), "{bearing}" != "5"
+
+data TwoFaults { bearing: i16, size: Int, em: u16 = 1000 } where is_small(bearing)
+data OneFault { bearing: i16, size: u8, em: u16 = 1000 } where is_small(bearing)
+
+FourFaults is Metrics { skip em }
+
+test "a skip comes first, then a condition's syntax, then a missing range, then a doubtful one" {
+  expect build_error<FourFaults>().starts_with("em is skipped")
+  expect build_error<ThreeFaults>() == unsupported(`"{bearing}" != "5"`, `"`)
+  expect build_error<TwoFaults>() == "size has no lowest value. Give its range {form}"
+  expect build_error<OneFault>() == possible_range("bearing", "is_small(bearing)")
+}
+
+data InnerFirst { printed: Printed, closure: Closure } where 1ms * closure.step < 9ms
+data EmptyFirst { empty: Empty, unclear: Unclear }
+data DoubtFirst { called: Called, named: Named }
+
+test "among reasons of one kind, the message is about the first field's" {
+  expect build_error<InnerFirst>() == build_error<Printed>()
+  expect build_error<EmptyFirst>() == "The range of empty.advance is empty."
+  expect build_error<DoubtFirst>() == possible_range("called.a", "is_near(a)")
 }
