@@ -5,6 +5,8 @@
 
 must only panic explicitly
 
+import ./words { Word, kind_of }
+
 // A path such as `@box.low.abs` is one token, and so is a label or a case with its colon. `depth`
 // counts the brackets and heads around a token, and a bracket is outside itself.
 pub data Token { text: Text, depth: Int }
@@ -17,31 +19,30 @@ pub data Unsupported { code: Text }
 type Opening = bracket | head | block
 
 pub fn of(source: Str) -> List<Token> fails Unsupported {
-  var tokens = List<Token>(), open = List<Opening>(), may_start_arm = false
-  for text in with_square_brackets(words_of(source)) {
-    if text == "\n" and open.last() == :block { may_start_arm = true }
-    if text.is_blank() { continue }
+  var tokens = List<Token>(), open = List<Opening>()
+  for word in words.of(source) {
     previous: Text = tokens.last()?.text else ""
-    if not is_supported(text, previous, open.last()) { fail Unsupported { code: text } }
 
-    // Of two operands in a row, as in `every step` or `f(a) returns`, one is really a keyword.
-    if is_end(previous) and is_operand(text) and not is_member(text) and not may_start_arm {
-      fail Unsupported { code: "{previous} {text}" }
-    }
-
-    may_start_arm = false
-    if text is ")" | "]" | `}` {
-      closed = open.pop() else panic("brackets are matched")
-      tokens.push(Token { text, depth: open.size })
-      if closed == :block { _ = open.pop() }
-    } else {
-      path: Text = if is_member(text) { take_path(edit tokens) else "" } else { "" }
-      tokens.push(Token { text: path + text, depth: open.size })
-      if opened_by(text, previous) is some(opened) { open.push(opened) }
-    }
+    // This comes first, since the brackets in a string needn't match.
+    check_syntax(word, previous, open.last())
+    depth = track_depth(edit open, word.text, previous)
+    path: Text = if is_member(word.text) { take_path(edit tokens) else "" } else { "" }
+    tokens.push(Token { text: path + word.text, depth })
   }
 
   tokens
+}
+
+fn check_syntax(word: Word, previous: Str, inside: Opening?) fails Unsupported {
+  text = word.text
+  if not is_supported(text, previous, inside) { fail Unsupported { code: text } }
+
+  // Of two operands in a row, as in `every step` or `f(a) returns`, one is really a keyword. That
+  // isn't so if the first ends one arm of a `match`, and the second starts the next.
+  may_start_arm = word.follows_line_break and inside == :block
+  if is_end(previous) and is_operand(text) and not is_member(text) and not may_start_arm {
+    fail Unsupported { code: "{previous} {text}" }
+  }
 }
 
 const keywords = ["and", "or", "not", "is", "if", "else", "match"]
@@ -61,8 +62,26 @@ fn is_supported(text: Str, previous: Str, inside: Opening?) -> Bool {
 }
 
 // Stet treats some operators on a Duration or an i128 as calls, which panic if there's no answer.
-fn can_panic(name: Str) -> Bool {
-  name is "Duration" | "i128" or name.bytes is ['0'..='9', .., 's' | 'm' | 'h']
+fn can_panic(name: Str) -> Bool { name is "Duration" | "i128" or is_duration_literal(name) }
+
+// A Duration such as `16ms`, `10m` or `2h` starts with a digit, and ends with the last letter of
+// its unit. No other number can end with one of those, even in hexadecimal.
+fn is_duration_literal(name: Str) -> Bool { name.bytes is ['0'..='9', .., 's' | 'm' | 'h'] }
+
+// Updates what's open for one more word, and returns that word's depth.
+fn track_depth(edit open: List<Opening>, text: Str, previous: Str) -> Int {
+  if is_closing(text) {
+    closed = open.pop() else panic("brackets are matched")
+    depth = open.size
+
+    // A head ends with its block.
+    if closed == :block { _ = open.pop() }
+    return depth
+  }
+
+  depth = open.size
+  if opened_by(text, previous) is some(opened) { open.push(opened) }
+  depth
 }
 
 fn opened_by(text: Str, previous: Str) -> Opening? {
@@ -79,19 +98,25 @@ fn opened_by(text: Str, previous: Str) -> Opening? {
 // Removes the path that the tokens end in, with any parentheses around it, so that `(box).low` can
 // be the same token as `box.low`.
 fn take_path(edit tokens: List<Token>) -> Text? {
+  // The tokens have to end as `( ( box ) )` does, with a `(` before the path for each `)` after it.
   at = try tokens.find_last_where(token => token.text != ")")
-  start = at - (tokens.size - 1 - at)
+  parentheses = tokens.size - 1 - at
+  start = at - parentheses
   if start < 0 or tokens[start..at].any(token => token.text != "(") { return none }
-  is_call = 0 < start < at and is_end(tokens[start - 1].text)
+
+  // In `f(box).low`, the parentheses are a call's, and `.low` is a part of what that returns.
+  is_call = parentheses > 0 and start > 0 and is_end(tokens[start - 1].text)
   if is_call or not is_operand(tokens[at].text) { return none }
   path = copy tokens[at].text
   tokens.truncate(start)
   path
 }
 
+fn is_closing(text: Str) -> Bool { text is ")" | "]" | `}` }
+
 // Whether a value or a pattern can end with this.
 fn is_end(text: Str) -> Bool {
-  text is ")" | "]" | `}` or is_operand(text) and not text.ends_with(":")
+  is_closing(text) or is_operand(text) and not text.ends_with(":")
 }
 
 // Whether this is a name, a path, a number, a case or a label.
@@ -99,53 +124,5 @@ fn is_operand(text: Str) -> Bool {
   text != ".." and not keywords.has(text) and text.bytes.any(c => kind_of(c) == :path)
 }
 
+// Whether this carries on from what comes before it, as `.low` does.
 fn is_member(text: Str) -> Bool { text != ".." and text.starts_with(".") }
-
-fn words_of(source: Str) -> List<Text> {
-  // The spaces keep the ends of `0..advance` from being read as one path.
-  spaced = source.replace("..=", "..").replace("..", " .. ")
-  var words = List<Text>(), end = 0
-  for at in 0..spaced.size {
-    if at < end { continue }
-    word = first_word(spaced.bytes[at..])
-    words.push(word.utf8_lossy())
-    end = at + word.size
-  }
-
-  words
-}
-
-fn first_word(code: [u8]) -> [u8] {
-  [first, ..] = code else return code
-  if code.starts_with("->") { return code.first_items(2) }
-  kind = if first == ':' { Kind.path } else { kind_of(first) }
-  if kind == :other { return code[..1] }
-  end = 1 + (code[1..].find_where(c => kind_of(c) != kind) else return code)
-  if kind == :path and code[end] == ':' { code[..=end] } else { code[..end] }
-}
-
-// Rewrites `f<4>` as `f[4]`, so that it isn't read as a chain. An operator has a space before it.
-fn with_square_brackets(words: [Text]) -> List<Text> {
-  var rewritten = List<Text>()
-  for word in words {
-    touches = rewritten.last() is some(last) and not last.is_blank()
-    if touches and word == "<" {
-      rewritten.push("[")
-    } else if touches and word.trim_chars(">").is_empty() {
-      rewritten.grow_by(word.size, "]")
-    } else {
-      rewritten.push(word)
-    }
-  }
-
-  rewritten
-}
-
-// A run of characters of either of the first two kinds is one token.
-type Kind = path | comparison | other
-
-table kind_of(c: u8) -> Kind {
-  'a'..='z' or 'A'..='Z' or '0'..='9' or '_' or '.' or '@' => :path
-  '<' or '>' or '=' or '!' => :comparison
-  else                     => :other
-}
