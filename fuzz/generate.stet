@@ -2,6 +2,12 @@
 //
 // Each limit is chosen first and then spelled in a random way, so the ranges to expect never come
 // from reading a condition. Its arguments are a seed and the number of types.
+//
+// Source is written with placeholders, which are filled in once their text is known:
+//   $0, $1   the type's two numbers
+//   $(at)    an `@`, or nothing, before a field's name
+//   $value   a constant's value
+//   $field   a field's name, where it means something else
 
 import random { Rng }
 
@@ -48,15 +54,15 @@ const lookalikes = [
   "lowest<fn() -> (Int, Int)>(5) <= $0",
 ]
 
-// Each of these is the constant ?, and uses a field's name # for something else.
+// Each of these is a constant, and uses a field's name for something else.
 const namesakes = [
-  "total(#: ?)",
-  "total(#:?)",
-  "(Names \{ #: ? \}).#",
-  "(? + zero(:#))",
-  "(? + zero(name: :#))",
-  "(? + zero(Name.#))",
-  "(? + names.#)",
+  "total($field: $value)",
+  "total($field:$value)",
+  "(Names \{ $field: $value \}).$field",
+  "($value + zero(:$field))",
+  "($value + zero(name: :$field))",
+  "($value + zero(Name.$field))",
+  "($value + names.$field)",
 ]
 
 const preamble = `
@@ -108,7 +114,7 @@ fn Writer.goes_beyond(edit self, chance: F64) -> Bool {
 fn Writer.constant(edit self, value: Int) -> Text {
   sign = if value < 0 { "-" } else { "" }
   if @may_name and @rng.chance(0.3) {
-    if @namesake is some(form) { return form.replace("?", "{value}") }
+    if @namesake is some(form) { return form.replace("$value", "{value}") }
     return @pick(["{sign}n{value.abs()}", "({value} * 1)", "{sign}0x{value.abs().hex(1)}"])
   }
 
@@ -116,8 +122,9 @@ fn Writer.constant(edit self, value: Int) -> Text {
 }
 
 fn Writer.number(edit self, which: Int) -> Text {
-  if @is_plain { return "${which}" }
-  @pick(["$", "$", "($)", "Int($)", "Int(($))"]).replace("$", "${which}")
+  number = "${which}"
+  if @is_plain { return number }
+  @pick([number, number, "({number})", "Int({number})", "Int(({number}))"])
 }
 
 // Writes terms and signs that rise from left to right, either that way or the other way round.
@@ -192,17 +199,24 @@ fn Writer.operand(edit self, depth: Int) -> Text {
 fn Writer.arm(edit self, depth: Int) -> Text {
   pattern = @pick(["0", "-1", "0 | 2", "1..=3", "2..", "..0", "(1)"])
   guard: Text = if @rng.chance(0.6) { " if {@logic(depth)}" } else { "" }
-  "{pattern}{guard} => {@pick(["#", `{ # }`]).replace("#", @logic(depth))}"
+  has_braces = @rng.below(2) == 1
+  body = @logic(depth)
+  if has_braces { "{pattern}{guard} => \{ {body} \}" } else { "{pattern}{guard} => {body}" }
 }
 
 fn Writer.quantified(edit self, body: Str) -> Text {
   @variable_count += 1
-  if @rng.chance(0.3) {
-    return "steps.all(# => # > 0 or {body})".replace("#", "v{@variable_count}")
-  }
+  name = "v{@variable_count}"
+  if @rng.chance(0.3) { return "steps.all({name} => {name} > 0 or {body})" }
+  head = @pick([
+    "{name} in 0..2",
+    "{name} in [0, 1]",
+    "{name} in steps",
+    "_, {name} in steps",
+    "{name} in steps, _ in 0..{name}",
+  ])
 
-  head = @pick(["# in 0..2", "# in [0, 1]", "# in steps", "_, # in steps", "# in steps, _ in 0..#"])
-  "{@pick(["every", "any"])} {head} \{ # > 0 or {body} \}".replace("#", "v{@variable_count}")
+  "{@pick(["every", "any"])} {head} \{ {name} > 0 or {body} \}"
 }
 
 fn Writer.logic(edit self, depth: Int) -> Text {
@@ -217,7 +231,7 @@ fn Writer.logic(edit self, depth: Int) -> Text {
 // Returns a condition on both numbers that's full of comparisons, none of which has to hold.
 fn Writer.tangle(edit self) -> Text {
   inner = @logic(1 + @rng.below(2))
-  @pick(["if # \{ $0 != $1 \}", "(# or $0 != $1)", "not (# and $0 == $1)"]).replace("#", inner)
+  @pick(["if {inner} \{ $0 != $1 \}", "({inner} or $0 != $1)", "not ({inner} and $0 == $1)"])
 }
 
 fn Writer.part(edit self) -> Part {
@@ -247,7 +261,7 @@ fn Writer.clause(edit self, parts: [Part], names: [Str; 2], start: Str = " where
   text.replace("$0", names[0]).replace("$1", names[1])
 }
 
-// Declares a record whose conditions are a `where` or a claim. Each ? is where an `@` may go.
+// Declares a record whose conditions are a `where` or a claim.
 fn Writer.record(
   edit self,
   name: Str,
@@ -257,11 +271,11 @@ fn Writer.record(
   needs_claim: Bool = false,
 ) -> Text {
   if not needs_claim and @rng.chance(0.7) {
-    conditions = @clause(parts, names).replace("?", @pick(["", "", "@"]))
+    conditions = @clause(parts, names).replace("$(at)", @pick(["", "", "@"]))
     return "data {name} \{ {fields} \}{conditions}\n"
   }
 
-  claims = @clause(parts, names, "\n  claim ").replace("?", "@")
+  claims = @clause(parts, names, "\n  claim ").replace("$(at)", "@")
   "type {name} \{ {fields} \}{claims}\n{name} is Metrics \{ may read, build \}\n"
 }
 
@@ -293,75 +307,154 @@ fn Writer.wrap(edit self, inner: Holder, edit declarations: Text) -> Holder {
   }
 }
 
-// Returns the declarations of a type, and the call that checks it.
-fn Writer.glyph_type(edit self, name: Str) -> (Text, Text) {
+// Decides how the next type's conditions are spelled.
+fn Writer.choose_modes(edit self) {
   @center = @rng.between(-4, 4)
   @may_name = @rng.chance(0.25)
   @may_go_beyond = @rng.chance(0.3)
   @is_beyond = false
   @namesake = none
   if not @may_name and @rng.chance(0.2) {
-    @may_name = true
-    @namesake = @pick(namesakes).replace("#", @pick(["a", "b", "box", "it"]))
+    @use_namesake(@pick(namesakes).replace("$field", @pick(["a", "b", "box", "it"])))
   }
 
   @is_plain = @rng.chance(0.3)
+}
+
+fn Writer.use_namesake(edit self, form: Str) {
+  @may_name = true
+  @namesake = form
+}
+
+// A type's conditions, before anything is declared.
+data Plan {
+  // These are on the first number's type, on the record of both, and on the glyph's own type.
+  own: List<Part>,
+  inner: List<Part>,
+  outer: List<Part>,
+  // The name of the second number's field.
+  second: Text = "b",
+  // Whether the inner conditions have to be a claim.
+  needs_claim: Bool = false,
+}
+
+fn Writer.plan(edit self) -> Plan {
   own = List.filled_by(@rng.below(3), _ => @part_about(0))
-  var inner = List.filled_by(@rng.below(3), _ => @part())
-  var outer = List.filled_by(1 + @rng.below(3), _ => @part())
+  inner = List.filled_by(@rng.below(3), _ => @part())
+  outer = List.filled_by(1 + @rng.below(3), _ => @part())
+  if not @rng.chance(0.1) { return Plan { own, inner, outer } }
 
   // The second field may have the name of a constant that's in a limit. Only a claim allows that.
-  second = if @rng.chance(0.1) { "n0" } else { "b" }
-  if second != "b" {
-    @may_name = true
-    @namesake = @pick(["(? + n0)", "(? - Int(n0))", "max(?, n0 - 99)"])
-    inner.push(@range([@rng.below(2)]))
+  @use_namesake(@pick(["($value + n0)", "($value - Int(n0))", "max($value, n0 - 99)"]))
+  limit = @range([@rng.below(2)])
+  Plan { own, inner: inner + [limit], outer, second: "n0", needs_claim: true }
+}
+
+// Returns the range that all of the conditions together give a number.
+fn Plan.range_of(self, which: Int) -> (Int, Int) {
+  parts = @own + @inner + @outer
+  low = parts.map(part => part.lows[which]).max() else never
+  high = parts.map(part => part.highs[which]).min() else never
+  (low, high)
+}
+
+// The type of the first number. A condition may have to convert it, or go by way of its `.value`.
+data First {
+  type: Text,
+  reach: Reach = :direct,
+  // Whether the outermost condition limits an `abs` that this type declares.
+  calls_own_abs: Bool = false,
+}
+
+type Reach = direct | converted | by_value
+
+fn First.number_at(self, path: Str) -> Text {
+  match @reach {
+    :direct => path
+    :converted => "Int({path})"
+    :by_value => "{path}.value"
   }
+}
 
-  var text = "type {name}A = i8{@clause(own, ["it", ""])}\n"
-  var a_type = "{name}A", a_number = "#", has_own_abs = false
-  if @rng.chance(0.3) {
-    a_type = "{name}AD"
-    a_number = if own.is_empty() { "Int(#)" } else { "#.value" }
-    text.add("type {a_type} = distinct {name}A\nfn {a_type}.abs(self) -> Int \{ 0 \}\n")
-    has_own_abs = @rng.chance(0.3)
+// Declares the first number's type, which is sometimes distinct and then has an `abs` of its own.
+fn Writer.declare_first(edit self, name: Str, parts: [Part], edit declarations: Text) -> First {
+  declarations.add("type {name}A = i8{@clause(parts, ["it", ""])}\n")
+  if not @rng.chance(0.3) { return First { type: "{name}A" } }
+  type = "{name}AD"
+  declarations.add("type {type} = distinct {name}A\nfn {type}.abs(self) -> Int \{ 0 \}\n")
+  First {
+    type,
+    reach: if parts.is_empty() { :converted } else { :by_value },
+    calls_own_abs: @rng.chance(0.3),
   }
+}
 
-  names = [a_number.replace("#", "?a"), "?{second}"]
-  fields = "a: {a_type}, {second}: i8"
-  text.add(@record("{name}In", fields, inner, [names[0], names[1]], needs_claim: second != "b"))
+// Declares the record of the two numbers, and any types that are wrapped around it.
+fn Writer.declare_inner(
+  edit self,
+  name: Str,
+  plan: Plan,
+  first: First,
+  edit declarations: Text,
+) -> Holder {
+  record = "{name}In"
+  fields = "a: {first.type}, {plan.second}: i8"
+  (a, b) = (first.number_at("$(at)a"), "$(at){plan.second}")
+  declarations.add(@record(record, fields, plan.inner, [a, b], plan.needs_claim))
 
-  var holder = Holder { type: "{name}In", name: "{name}In" }
-  for _ in 0..@rng.below(4) { holder = @wrap(holder, edit text) }
+  var holder = Holder { type: record, name: record }
+  for _ in 0..@rng.below(4) { holder = @wrap(holder, edit declarations) }
+  holder
+}
 
+// Declares the glyph's own type, which either refines the holder or has it as its only field.
+fn Writer.declare_outer(
+  edit self,
+  name: Str,
+  plan: Plan,
+  first: First,
+  holder: Holder,
+  edit declarations: Text,
+) {
   // A Box or a Frozen can't have a `where`.
   is_refined = not holder.is_box() and @rng.chance(0.3)
-  whole = if is_refined { "it" } else { "?box" }
-  root = @pick(["#$", "#$", "#$", "(#)$", "((#$))"]).replace("#", whole).replace("$", holder.path)
+  root = @path_from(if is_refined { "it" } else { "$(at)box" }, holder.path)
+  var parts = copy plan.outer
+  if first.calls_own_abs { parts.push(@own_abs_limit("{root}.a")) }
 
-  // This looks like a range, but any value meets it.
-  if has_own_abs {
-    size = @pick(["#.abs()", "(#).abs()", "Int(#.abs())"]).replace("#", "{root}.a")
-    outer.push(Part { source: @chain([size, "<=", "1"]) })
-  }
-
-  (a, b) = (a_number.replace("#", "{root}.a"), "{root}.{second}")
+  (a, b) = (first.number_at("{root}.a"), "{root}.{plan.second}")
   if is_refined {
-    text.add("type {name} = {holder.type}{@clause(outer, [a, b])}")
+    declarations.add("type {name} = {holder.type}{@clause(parts, [a, b])}")
   } else {
-    text.add(@record(name, "box: {holder.type}", outer, [a, b]))
+    declarations.add(@record(name, "box: {holder.type}", parts, [a, b]))
   }
+}
 
-  parts = own + inner + outer
-  ranges = [0, 1].map(which => {
-    (
-      parts.map(part => part.lows[which]).max() else never,
-      parts.map(part => part.highs[which]).min() else never,
-    )
-  })
+fn Writer.path_from(edit self, whole: Str, path: Str) -> Text {
+  plain = "{whole}{path}"
+  @pick([plain, plain, plain, "({whole}){path}", "(({plain}))"])
+}
 
-  if @is_beyond { return (text, "check_stops<{name}>(\"{name}\")") }
-  (text, "check<{name}>(\"{name}\", {ranges}, may_stop: {@may_name or has_own_abs})")
+// This looks like a range, but any value meets it.
+fn Writer.own_abs_limit(edit self, number: Str) -> Part {
+  size = @pick(["{number}.abs()", "({number}).abs()", "Int({number}.abs())"])
+  Part { source: @chain([size, "<=", "1"]) }
+}
+
+// Returns the declarations of a type, and the call that checks it.
+fn Writer.glyph_type(edit self, name: Str) -> (Text, Text) {
+  @choose_modes()
+  plan = @plan()
+
+  var declarations = ""
+  first = @declare_first(name, plan.own, edit declarations)
+  holder = @declare_inner(name, plan, first, edit declarations)
+  @declare_outer(name, plan, first, holder, edit declarations)
+
+  if @is_beyond { return (declarations, "check_stops<{name}>(\"{name}\")") }
+  ranges = [plan.range_of(0), plan.range_of(1)]
+  may_stop = @may_name or first.calls_own_abs
+  (declarations, "check<{name}>(\"{name}\", {ranges}, may_stop: {may_stop})")
 }
 
 fn main() {
