@@ -55,11 +55,7 @@ pub fn pack<G: Metrics>(
   claim succeeds
     == ((every row in rows {
       fits(row, metrics.fields<G>) and rules.broken_by<G>(row) is none
-    })
-      and are_known(pairs, glyphs.size)
-      and are_consistent(pairs)
-      and characters.are_valid(mappings, glyphs.size)
-      and characters.is_fallback(fallback, glyphs.size))
+    }) and packing.are_acceptable(pairs, mappings, fallback, glyphs.size))
 
   claim if succeeds {
     packing.is_packing_of(result, metrics.fields<G>, rows, pairs, mappings, fallback)
@@ -84,11 +80,7 @@ pub fn pack_rows<G: Metrics>(
   claim succeeds
     == ((every row in rows {
       fits(row, metrics.fields<G>) and rules.broken_by<G>(row) is none
-    })
-      and are_known(pairs, rows.size)
-      and are_consistent(pairs)
-      and characters.are_valid(mappings, rows.size)
-      and characters.is_fallback(fallback, rows.size))
+    }) and packing.are_acceptable(pairs, mappings, fallback, rows.size))
 
   claim if succeeds {
     packing.is_packing_of(result, metrics.fields<G>, rows, pairs, mappings, fallback)

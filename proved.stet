@@ -296,11 +296,7 @@ fn pack_records<G: Metrics>(
   mappings: [Mapping],
   fallback: Int?,
 ) -> glyphpack.Packed {
-  claim succeeds
-    == (kerning.are_known(pairs, glyphs.size)
-      and kerning.are_consistent(pairs)
-      and characters.are_valid(mappings, glyphs.size)
-      and characters.is_fallback(fallback, glyphs.size))
+  claim succeeds == packing.are_acceptable(pairs, mappings, fallback, glyphs.size)
   claim if fails glyphpack.Refusals { all } {
     every found in all { found is not :broken_rule(_, _, _) }
   }
@@ -316,11 +312,7 @@ pub fn pack_sample(
   mappings: [Mapping],
   fallback: Int?,
 ) -> glyphpack.Packed {
-  claim succeeds
-    == (kerning.are_known(pairs, glyphs.size)
-      and kerning.are_consistent(pairs)
-      and characters.are_valid(mappings, glyphs.size)
-      and characters.is_fallback(fallback, glyphs.size))
+  claim succeeds == packing.are_acceptable(pairs, mappings, fallback, glyphs.size)
 
   pack_records(glyphs, pairs, mappings, fallback)
 }

@@ -26,10 +26,7 @@ pub fn pack(
   claim succeeds
     == (broken_rules.is_empty()
       and (every row in rows { fits(row, fields) })
-      and are_known(pairs, rows.size)
-      and are_consistent(pairs)
-      and characters.are_valid(mappings, rows.size)
-      and characters.is_fallback(fallback, rows.size))
+      and are_acceptable(pairs, mappings, fallback, rows.size))
 
   // This isn't a `proved require`, since each importer would have to prove that for its own type.
   spec are_rules = refusal.are_in_order(broken_rules)
@@ -88,6 +85,19 @@ pub fn correct(table: Table, corrections: [Pair]) -> Packed fails Refusals {
   }
 
   packed
+}
+
+// Whether a font with this many glyphs may have these pairs, these mappings and this fallback.
+pub spec fn are_acceptable(
+  pairs: [Pair],
+  mappings: [Mapping],
+  fallback: Int?,
+  glyph_count: Int,
+) -> Bool {
+  are_known(pairs, glyph_count)
+    and are_consistent(pairs)
+    and characters.are_valid(mappings, glyph_count)
+    and characters.is_fallback(fallback, glyph_count)
 }
 
 // Whether this is a table of just these glyphs, pairs and mappings, both to this package's reader
