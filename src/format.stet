@@ -1,6 +1,6 @@
 // FORMAT.md, written out for the prover: what a renderer in another language finds in the bytes, at
-// the positions that the layout gives. Its definitions deliberately share nothing with the writer
-// or the reader, so a change to both of those still can't change the format unnoticed.
+// the positions that the layout gives. How it reads the bytes deliberately shares nothing with the
+// writer or the reader, so a change to both of those still can't change the format unnoticed.
 
 part format_proofs
 
@@ -107,6 +107,30 @@ spec fn maps(bytes: [u8], runs: BlockLayout, code_point: Int, glyph: Int?) -> Bo
 
 spec fn is_in_run(bytes: [u8], runs: BlockLayout, row: Int, code_point: Int) -> Bool {
   0 <= code_point - value(bytes, runs, row, 0) < value(bytes, runs, row, 1)
+}
+
+// Whether a renderer that goes by FORMAT.md finds this table's rows, kerning and runs. A corrected
+// table was never given as rows and pairs, so it's compared with what this package's reader finds.
+pub spec fn reads_as(bytes: [u8], layout: Layout, table: Table) -> Bool {
+  opaque
+  is_table(bytes, layout)
+    and has_values(bytes, layout.metrics, table.metrics)
+    and (if table.map is some(map) {
+      layout.characters is some(runs) and has_values(bytes, runs, map.runs)
+    })
+    and every left in 0..table.metrics.row_count {
+      every right in 0..table.metrics.row_count {
+        kerns(bytes, layout, left, right, table.stored_kerning(left, right))
+      }
+    }
+}
+
+spec fn has_values(bytes: [u8], layout: BlockLayout, block: Block) -> Bool {
+  every row in 0..block.row_count {
+    every column in 0..block.fields.size {
+      value(bytes, layout, row, column) == block.value(row, column)
+    }
+  }
 }
 
 spec fn is_block(bytes: [u8], header_start: Int, block: BlockLayout) -> Bool {

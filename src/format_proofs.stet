@@ -2,42 +2,6 @@
 
 part of format
 
-pub proof fn font_is_as_written(
-  table: Table,
-  layout: Layout,
-  fields: [Field],
-  rows: [List<Int>],
-  pairs: [Pair],
-) {
-  require layout.describes(table), table.is_standard(), table.is_compact()
-  require table.has_rows(fields, rows), table.has_kerning(pairs)
-
-  spec bytes = table.encoding()
-
-  claim is_table(bytes, layout)
-  claim has_rows(bytes, layout, fields, rows) and has_kerning(bytes, layout, pairs)
-
-  blocks_are_as_written(table, layout, bytes)
-  pairs_are_sorted(table, layout.pairs, bytes)
-  prove every left in 0..layout.metrics.row_count {
-    every right in 0..layout.metrics.row_count {
-      kerns(bytes, layout, left, right, kerning_in(pairs, left, right))
-    }
-  } by {
-    kerning_is_found(table, layout, bytes, left, right)
-  }
-}
-
-pub proof fn map_is_as_written(table: Table, layout: Layout, mappings: [Mapping], fallback: Int?) {
-  require layout.describes(table), table.is_standard(), table.has_map(mappings, fallback)
-
-  spec bytes = table.encoding()
-
-  claim has_map(bytes, layout, mappings, fallback)
-
-  blocks_are_as_written(table, layout, bytes)
-}
-
 pub proof fn table_is_as_written(table: Table, layout: Layout) {
   require layout.describes(table), table.is_standard(), table.has_compact_kerning()
 
@@ -56,19 +20,33 @@ pub proof fn table_is_as_written(table: Table, layout: Layout) {
   }
 }
 
-// Whether a renderer that goes by FORMAT.md finds this table's rows, kerning and runs.
-pub spec fn reads_as(bytes: [u8], layout: Layout, table: Table) -> Bool {
-  opaque
-  is_table(bytes, layout)
-    and has_values(bytes, layout.metrics, table.metrics)
-    and (if table.map is some(map) {
-      layout.characters is some(runs) and has_values(bytes, runs, map.runs)
-    })
-    and every left in 0..table.metrics.row_count {
-      every right in 0..table.metrics.row_count {
-        kerns(bytes, layout, left, right, table.stored_kerning(left, right))
-      }
-    }
+// A renderer finds the table, so it finds the font that the table was packed from.
+pub proof fn font_is_as_written(
+  table: Table,
+  layout: Layout,
+  fields: [Field],
+  rows: [List<Int>],
+  pairs: [Pair],
+) {
+  require layout.describes(table), table.is_standard(), table.is_compact()
+  require table.has_rows(fields, rows), table.has_kerning(pairs)
+
+  spec bytes = table.encoding()
+
+  claim is_table(bytes, layout)
+  claim has_rows(bytes, layout, fields, rows) and has_kerning(bytes, layout, pairs)
+
+  table_is_as_written(table, layout)
+}
+
+pub proof fn map_is_as_written(table: Table, layout: Layout, mappings: [Mapping], fallback: Int?) {
+  require layout.describes(table), table.is_standard(), table.has_map(mappings, fallback)
+
+  spec bytes = table.encoding()
+
+  claim has_map(bytes, layout, mappings, fallback)
+
+  blocks_are_as_written(table, layout, bytes)
 }
 
 proof fn blocks_are_as_written(table: Table, layout: Layout, bytes: [u8]) {
@@ -117,14 +95,6 @@ proof fn kerning_is_found(table: Table, layout: Layout, bytes: [u8], left: Int, 
     range_list(0, table.pairs.row_count)[row] == row
       and key(bytes, layout.pairs, row) == (table.pairs.value(row, 0), table.pairs.value(row, 1))
       and value(bytes, layout.pairs, row, 2) == table.pairs.value(row, 2)
-  }
-}
-
-spec fn has_values(bytes: [u8], layout: BlockLayout, block: Block) -> Bool {
-  every row in 0..block.row_count {
-    every column in 0..block.fields.size {
-      value(bytes, layout, row, column) == block.value(row, column)
-    }
   }
 }
 
