@@ -25,7 +25,8 @@ pub proof fn decoding_undoes_packing(
       and table.has_rows(fields, rows)
       and table.has_kerning(pairs)
       and table.has_map(mappings, fallback)
-      and table.is_merged(pairs)
+      and table.has_fewest_classes()
+      and table.pairs.row_count <= pairs.size
       and table.is_compact()
   }
 }

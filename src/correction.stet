@@ -20,7 +20,7 @@ pub fn apply(left: [Int], right: [Int], pairs: [Pair], corrections: [Pair]) -> C
 
   claim result.left.size == left.size and result.right.size == left.size
   claim is_numbered(result.left) and is_numbered(result.right)
-  claim kerning.is_ascending(result.pairs) and are_used(result) and is_merged(result)
+  claim kerning.is_ascending(result.pairs) and are_used(result) and are_fewest(result)
   claim every a in 0..left.size {
     every b in 0..left.size {
       kerning_in(result.pairs, result.left[a], result.right[b])
@@ -159,7 +159,7 @@ fn merge_groups(lefts: Groups, rights: Groups, pairs: [Pair]) -> Classes {
   proved require are_consistent(pairs) and are_within(pairs, lefts, rights)
 
   claim is_numbered(result.left) and is_numbered(result.right)
-  claim kerning.is_ascending(result.pairs) and are_used(result) and is_merged(result)
+  claim kerning.is_ascending(result.pairs) and are_used(result) and are_fewest(result)
   claim kerns_as(result, lefts, rights, pairs)
 
   // There are no more groups than glyphs.
@@ -210,8 +210,9 @@ pub spec fn are_used(classes: Classes) -> Bool {
   }
 }
 
-// Whether glyphs that kern alike on a side share their class on that side.
-pub spec fn is_merged(classes: Classes) -> Bool {
+// Whether glyphs that kern alike on a side share their class on that side. This is
+// `Table.has_fewest_classes` for classes that aren't packed yet, and is only a step toward that.
+pub spec fn are_fewest(classes: Classes) -> Bool {
   (every a in classes.left {
     every b in classes.left {
       if have_same_row(classes, a, b) { a == b }

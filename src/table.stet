@@ -41,17 +41,21 @@ pub fn Table.pack(
   proved require characters.are_valid(mappings, rows.size)
   proved require characters.is_fallback(fallback, rows.size)
 
-  claim result.has_rows(fields, rows) and result.has_kerning(pairs) and result.is_merged(pairs)
+  claim result.has_rows(fields, rows) and result.has_kerning(pairs)
   claim result.has_map(mappings, fallback)
+  claim result.has_fewest_classes() and result.pairs.row_count <= pairs.size
   claim result.is_compact() and result.is_standard()
 
   merged = kerning.merge(rows.size, pairs)
-  Table {
+  table = Table {
     metrics: Block.pack(copy fields, rows),
     classes: pack_classes(merged.left, merged.right),
     pairs: pack_pairs(merged.pairs),
     map: pack_map(mappings, fallback, rows.size),
   }
+
+  proof packed_classes_are_fewest(table, pairs)
+  table
 }
 
 fn pack_classes(left: [Size], right: [Size]) -> Block {
@@ -204,20 +208,6 @@ pub spec fn Table.has_kerning(self, pairs: [Pair]) -> Bool {
   every left in 0..@metrics.row_count {
     every right in 0..@metrics.row_count {
       @stored_kerning(left, right) == kerning_in(pairs, left, right)
-    }
-  }
-}
-
-// Whether glyphs that kern alike share a class, and there are no more pairs than were given.
-pub spec fn Table.is_merged(self, pairs: [Pair]) -> Bool {
-  @pairs.row_count <= pairs.size and every a in 0..@metrics.row_count {
-    every b in 0..@metrics.row_count {
-      (if kerning.are_alike_on_left(pairs, a, b) {
-        @classes.value(a, left_column) == @classes.value(b, left_column)
-      })
-        and (if kerning.are_alike_on_right(pairs, a, b) {
-          @classes.value(a, right_column) == @classes.value(b, right_column)
-        })
     }
   }
 }

@@ -27,7 +27,7 @@ pub fn Table.corrected(self, corrections: [Pair]) -> Table {
     pairs: pack_pairs(merged.pairs),
   }
 
-  proof merged_classes_are_fewest(table, merged)
+  proof corrected_classes_are_fewest(table, merged)
   table
 }
 
@@ -66,24 +66,10 @@ pub spec fn Table.is_correction_of(self, before: Table, corrections: [Pair]) -> 
   }
 }
 
-// Whether any two glyphs share a class on a side, or else kern differently there with some glyph.
-pub spec fn Table.has_fewest_classes(self) -> Bool {
-  opaque
-  count = @metrics.row_count
-  every a in 0..count {
-    every b in 0..count {
-      (@classes.value(a, left_column) == @classes.value(b, left_column)
-          or any other in 0..count { @stored_kerning(a, other) != @stored_kerning(b, other) })
-        and (@classes.value(a, right_column) == @classes.value(b, right_column)
-          or any other in 0..count { @stored_kerning(other, a) != @stored_kerning(other, b) })
-    }
-  }
-}
-
-proof fn merged_classes_are_fewest(table: Table, merged: kerning.Classes) {
+proof fn corrected_classes_are_fewest(table: Table, merged: kerning.Classes) {
   spec count = table.metrics.row_count
 
-  require correction.is_merged(merged), merged.left.size == count, merged.right.size == count
+  require correction.are_fewest(merged), merged.left.size == count, merged.right.size == count
   require every glyph in 0..count {
     table.classes.value(glyph, left_column) == merged.left[glyph]
       and table.classes.value(glyph, right_column) == merged.right[glyph]

@@ -2,6 +2,23 @@
 
 part of table
 
+// Whether glyphs that kern alike share a class. Packing and correcting both promise this.
+pub spec fn Table.has_fewest_classes(self) -> Bool {
+  opaque
+  every a in 0..@metrics.row_count {
+    every b in 0..@metrics.row_count { @are_merged_if_alike(a, b) }
+  }
+}
+
+// On each side, the two glyphs share a class, or else kern differently with some glyph.
+spec fn Table.are_merged_if_alike(self, a: Int, b: Int) -> Bool {
+  count = @metrics.row_count
+  (@classes.value(a, left_column) == @classes.value(b, left_column)
+      or any other in 0..count { @stored_kerning(a, other) != @stored_kerning(b, other) })
+    and (@classes.value(a, right_column) == @classes.value(b, right_column)
+      or any other in 0..count { @stored_kerning(other, a) != @stored_kerning(other, b) })
+}
+
 // Whether classes, kerning and runs waste nothing.
 pub spec fn Table.is_compact(self) -> Bool {
   @has_compact_kerning() and if @map is some(map) { map.is_compact() }
@@ -64,7 +81,7 @@ spec fn has_value(block: Block, column: Int, value: Int) -> Bool {
 
 // Glyphs share a class exactly when they kern alike, so there can't be fewer classes.
 pub proof fn classes_are_fewest(table: Table, pairs: [Pair], a: Size, b: Size) {
-  require table.has_kerning(pairs), table.is_merged(pairs)
+  require table.has_kerning(pairs), table.has_fewest_classes()
   require are_known(pairs, table.metrics.row_count)
   require a < table.metrics.row_count, b < table.metrics.row_count
 
@@ -72,6 +89,59 @@ pub proof fn classes_are_fewest(table: Table, pairs: [Pair], a: Size, b: Size) {
     == (table.classes.value(a, left_column) == table.classes.value(b, left_column))
   claim kerning.are_alike_on_right(pairs, a, b)
     == (table.classes.value(a, right_column) == table.classes.value(b, right_column))
+
+  alike_in_table(table, pairs, a, b)
+}
+
+// `kerning.merge` says which glyphs are alike by the pairs that were listed. The table agrees,
+// since no pair names a glyph that it lacks.
+proof fn alike_in_table(table: Table, pairs: [Pair], a: Size, b: Size) {
+  spec count = table.metrics.row_count
+
+  require table.has_kerning(pairs), are_known(pairs, count), a < count, b < count
+
+  claim kerning.are_alike_on_left(pairs, a, b) == every other in 0..count {
+    table.stored_kerning(a, other) == table.stored_kerning(b, other)
+  }
+
+  claim kerning.are_alike_on_right(pairs, a, b) == every other in 0..count {
+    table.stored_kerning(other, a) == table.stored_kerning(other, b)
+  }
+
+  prove every left: Int {
+    every right: Int {
+      kerning_in(pairs, left, right)
+        == if 0 <= left < count and 0 <= right < count {
+          table.stored_kerning(left, right)
+        } else {
+          0
+        }
+    }
+  }
+}
+
+proof fn packed_classes_are_fewest(table: Table, pairs: [Pair]) {
+  spec count = table.metrics.row_count
+
+  require table.has_kerning(pairs), are_known(pairs, count)
+  require every a in 0..count {
+    every b in 0..count {
+      (if kerning.are_alike_on_left(pairs, a, b) {
+        table.classes.value(a, left_column) == table.classes.value(b, left_column)
+      })
+        and (if kerning.are_alike_on_right(pairs, a, b) {
+          table.classes.value(a, right_column) == table.classes.value(b, right_column)
+        })
+    }
+  }
+
+  claim table.has_fewest_classes()
+
+  prove every a in 0..count {
+    every b in 0..count { table.are_merged_if_alike(a, b) }
+  } by {
+    alike_in_table(table, pairs, a, b)
+  }
 }
 
 // On either side, the range for a glyph's class has one number for each class, and no others.
