@@ -97,6 +97,9 @@ pub fn pack_rows<G: Metrics>(
 // A table that's open for a renderer to read. It stays packed.
 pub type Font<G: Metrics> { table: Table }
 
+// Only the laws in proved.stet use this.
+internal spec fn Font.stored_table(self) -> Table { @table }
+
 // Checks the whole table, so that no lookup can fail later.
 pub fn Font.open(bytes: [u8]) -> Font<G> fails Damaged {
   claim succeeds == (Table.decode(bytes) returns table and rules.is_table_of<G>(table))

@@ -21,7 +21,10 @@ pub proof fn decoding_undoes_packing(
   }
 }
 
-// Each row comes back exactly.
+// That law is about what the table stores, and these three are about what its reader returns.
+// any_type.stet has laws like them, but those need a glyph type, so they don't cover all fields.
+
+// Each row comes back exactly, and any other id gives none.
 pub proof fn rows_come_back(
   fields: [Field],
   rows: [List<Int>],
@@ -36,7 +39,8 @@ pub proof fn rows_come_back(
   }
 }
 
-// A pair that was listed has its value, whatever classes its glyphs were merged into.
+// A pair that was listed has its value, whatever classes its glyphs were merged into. Unlike the
+// other laws of a packed font's kerning, this and the next don't rely on `kerning_in` being right.
 pub proof fn kerning_is_kept(
   fields: [Field],
   rows: [List<Int>],

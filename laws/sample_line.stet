@@ -8,17 +8,7 @@ pub fn set_sample(bytes: [u8], text: Str) -> glyphpack.Line {
   claim never panics
   claim terminates
 
-  font = Font<Sample>.open(bytes)
-
-  // Opening built each glyph once, so getting its advance can't panic.
-  prove every id in 0..font.glyph_count() { font.glyph(id) returns _ }
-  prove if line.find_glyphs(Table.decode(bytes), text.char_list()) returns found {
-    every kerned in found {
-      font.glyph(kerned.id) returns _ and 0 <= kerned.id < font.glyph_count()
-    }
-  }
-
-  font.set_line(text, advance_of)
+  open_sample(bytes).set_line(text, advance_of)
 }
 
 // This is the whole trip for a line, which is judged only by what was given to `pack`.

@@ -56,6 +56,7 @@ fn pack_records<G: Metrics>(
   glyphpack.pack(glyphs, pairs, mappings, fallback)
 }
 
+// This and `pack_scaled` have no callers. They're here so that `pack_records` is proved for a type.
 pub fn pack_sample(
   glyphs: [Sample],
   pairs: [Pair],
@@ -67,12 +68,28 @@ pub fn pack_sample(
   pack_records(glyphs, pairs, mappings, fallback)
 }
 
+// Unlike a record's, these rows may have any numbers. One that's accepted is just what some record
+// would give, so nothing is clipped.
 pub fn pack_sample_rows(
   rows: [List<Int>],
   pairs: [Pair],
   mappings: [Mapping],
   fallback: Int?,
 ) -> glyphpack.Packed {
+  claim if succeeds {
+    every row in rows {
+      metrics.from_row<Sample>(row) returns glyph and metrics.to_row(glyph) == row
+    }
+  }
+
+  prove every row in rows {
+    if fits(row, metrics.fields<Sample>) and metrics.from_row<Sample>(row) returns glyph {
+      metrics.to_row(glyph) == row
+    }
+  } by {
+    a_row_comes_back(row)
+  }
+
   glyphpack.pack_rows<Sample>(rows, pairs, mappings, fallback)
 }
 
@@ -123,7 +140,36 @@ pub fn read_sample(bytes: [u8], id: Int) -> Sample? {
   claim never panics
   claim terminates
 
-  Font<Sample>.open(bytes).glyph(id)
+  open_sample(bytes).glyph(id)
+}
+
+// Opening checks each glyph. With the last claim here, the prover sees that building one again
+// can't panic.
+fn open_sample(bytes: [u8]) -> Font<Sample> {
+  claim never panics
+  claim terminates
+  claim if succeeds {
+    result.stored_table().metrics.fields == metrics.fields<Sample>
+      and are_in_order(result.stored_table())
+  }
+
+  font = Font<Sample>.open(bytes)
+  proof samples_are_in_order(font.stored_table())
+  font
+}
+
+proof fn samples_are_in_order(table: Table) {
+  require rules.is_table_of<Sample>(table)
+
+  claim are_in_order(table)
+}
+
+// Whether each row has `x_min <= x_max` and `y_min < y_max`, which its ranges don't ensure.
+spec fn are_in_order(table: Table) -> Bool {
+  every id in 0..table.metrics.row_count {
+    table.metrics.value(id, 3) <= table.metrics.value(id, 4)
+      and table.metrics.value(id, 5) < table.metrics.value(id, 6)
+  }
 }
 
 pub fn correct_sample(bytes: [u8], corrections: [Pair]) -> glyphpack.Packed {
@@ -151,11 +197,14 @@ pub proof fn scaled_glyphs_open(
   packed_glyphs_open<Scaled>(glyphs, pairs, mappings, fallback)
 }
 
+// `pack` accepts every value of this record too.
 pub fn pack_scaled(
   glyphs: [Scaled],
   pairs: [Pair],
   mappings: [Mapping],
   fallback: Int?,
 ) -> glyphpack.Packed {
+  claim succeeds == packing.are_acceptable(pairs, mappings, fallback, glyphs.size)
+
   pack_records(glyphs, pairs, mappings, fallback)
 }
