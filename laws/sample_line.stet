@@ -41,6 +41,7 @@ pub fn set_packed_sample(
     (line.glyph_for(table, letter) else -1) == ids[i] and line.glyph_for(table, letter) != -1
   }
 
+  // Each advance is read from the very record that was packed.
   prove every id, glyph in glyphs {
     if font.glyph(id) returns found { found == glyph }
   }

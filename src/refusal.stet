@@ -146,6 +146,7 @@ fn conflicts(pairs: [Pair]) -> List<Refusal> {
       refusal is :conflict(at, earlier) and at < i and conflict(pairs, at, earlier)
     }
 
+    // No conflict so far has been left out.
     invariant every at in 0..i {
       every earlier in 0..at {
         if conflict(pairs, at, earlier) { refusals.has(:conflict(at, earlier)) }
