@@ -92,7 +92,7 @@ pub fn wrapper(take inner: Declared, rules: [Rule]) -> Declared {
 }
 
 // Names something inside a field. `inner` is empty if it's the field itself.
-pub fn path(field: Str, inner: Str) -> Text {
+pub fn path(take field: Text, inner: Str) -> Text {
   if inner.is_empty() { field } else { "{field}.{inner}" }
 }
 
